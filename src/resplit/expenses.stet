@@ -1,7 +1,48 @@
-// What the couple spent.
+// What the couple spent, and who bears each expense.
+import time { Date }
 import unicode
+import ./shares { Amount, Money, Partner, Ratio, Shares, is_proportional }
 
 // Categories that differ only in case are the same one.
 pub type Category { pub readonly name: Text }
 
 pub fn Category.new(name: Str) -> Category { Category { name: unicode.name_key(name) } }
+
+pub data Expense {
+  date: Date,
+  payer: Partner,
+  amount: Amount,
+  category: Category,
+  asset: Text? = none,    // The lasting thing that it paid for. With none, the money was consumed.
+  is_gift: Bool = false,  // The payer declared it a gift to their partner.
+  note: Text = "",
+}
+
+// An expense, and how much of it each partner bears.
+pub type Line { pub readonly expense: Expense, pub readonly shares: Shares }
+  claim @shares.first + @shares.second == @expense.amount
+  claim if @expense.is_gift { @shares.of(@expense.payer) == @expense.amount }
+
+pub fn Line.gift(take expense: Expense) -> Line {
+  claim result.expense == old expense
+
+  shares = Shares(expense.payer, expense.amount, 0)
+  Line { expense, shares }
+}
+
+pub fn Line.divided(take expense: Expense, ratio: Ratio) -> Line {
+  proved require not expense.is_gift
+  claim result.expense == old expense
+  claim is_proportional(result.shares, result.expense.amount, ratio)
+
+  shares = ratio.divide(expense.amount, expense.payer)
+  Line { expense, shares }
+}
+
+// What `partner` owes the other for this expense. It's negative if they're the one who is owed.
+pub fn Line.owed_by(self, partner: Partner) -> Money {
+  claim result == @shares.of(partner) - if partner == @expense.payer { @expense.amount } else { 0 }
+  claim if @expense.is_gift { result == 0 }
+
+  if partner == @expense.payer { -@shares.of(partner.other()) } else { @shares.of(partner) }
+}

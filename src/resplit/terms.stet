@@ -1,6 +1,6 @@
 // The couple's agreements and incomes, which together say how each expense is split.
 import time { YearMonth }
-import ./expenses { Category }
+import ./expenses { Category, Expense, Line }
 import ./incomes { Income, Incomes, NoIncome }
 import ./shares { Partner, Ratio, even }
 
@@ -69,4 +69,12 @@ pub fn MonthTerms.ratio(self, category: Category) -> Ratio {
       :unknown(partner) => fail NoIncome { partner, month: @month }
     }
   }
+}
+
+// A gift never consults the terms, so no change to them can reopen it.
+pub fn MonthTerms.split(self, expense: Expense) -> Line {
+  claim if succeeds { result.expense == expense }
+  claim if expense.is_gift { succeeds }
+
+  if expense.is_gift { Line.gift(expense) } else { Line.divided(expense, @ratio(expense.category)) }
 }
