@@ -1,0 +1,50 @@
+import ./incomes { NoIncome }
+import ./samples { as_gift, by_income, day, earns, even_year, month_of, spent }
+import ./statement { Debt }
+
+test "a new agreement resplits the past, and earlier settle-ups still count" {
+  var ledger = even_year()
+  expect ledger.statement().debt() is none
+  ledger.apply(by_income("2025-01"))
+  expect ledger.statement().debt() == Debt { debtor: :first, amount: 2400 }
+}
+
+test "a corrected income resplits the months that it's for" {
+  var ledger = even_year()
+  ledger.apply(by_income("2025-01"))
+  ledger.apply(earns(:second, "2025-10-01", 6000))
+  expect ledger.statement().debt() == Debt { debtor: :first, amount: 1800 }
+}
+
+test "a gift stays the giver's cost under a new agreement" {
+  var ledger = even_year()
+  ledger.add_expense(as_gift(spent("2025-02-14", :second, 300, "rent")))
+  ledger.apply(by_income("2025-01"))
+  expect ledger.statement().debt() == Debt { debtor: :first, amount: 2400 }
+}
+
+test "months are in order, however they were entered" {
+  var ledger = Ledger()
+  for date in ["2025-03-01", "2024-12-31"] { ledger.add_expense(spent(date, :first, 1, "tea")) }
+  expect ledger.statement().months.map(month => "{month.month}") == ["2024-12", "2025-03"]
+}
+
+test "there's no statement while an income that it needs is missing" {
+  var ledger = even_year()
+  ledger.add_expense(spent("2024-12-31", :first, 10, "rent"))
+  ledger.apply(by_income("2024-01"))
+  expect ledger.statement() fails NoIncome { month: YearMonth { year: 2024, month: 12 }, .. }
+}
+
+test "an entry is refused if the total wouldn't fit" {
+  var ledger = Ledger()
+  ledger.add_expense(spent("2025-01-01", :first, Money.units(Int.max_value()), "rent"))
+  expect ledger.add_expense(spent("2025-01-01", :first, 0.01, "rent")) fails :total_too_large
+  expect ledger.add_settle_up(SettleUp {
+    date: day("2025-01-01"),
+    payer: :first,
+    amount: 0.01,
+  }) fails :total_too_large
+
+  expect ledger.statement().debt()?.amount == Money.units(Int.max_value() / 2)
+}
