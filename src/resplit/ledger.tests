@@ -48,3 +48,48 @@ test "an entry is refused if the total wouldn't fit" {
 
   expect ledger.statement().debt()?.amount == Money.units(Int.max_value() / 2)
 }
+
+fn Ledger.both_mark(edit self, month: Str) {
+  for partner in Partner.all { @mark_final(month_of(month), partner) }
+}
+
+test "a month that both marked final keeps its shares under a new agreement" {
+  var ledger = even_year()
+  ledger.both_mark("2025-01")
+  ledger.apply(by_income("2025-01"))
+  ledger.both_mark("2025-01")  // Marking it again doesn't split it again.
+  expect ledger.statement().debt() == Debt { debtor: :first, amount: 2200 }
+}
+
+test "a final month keeps the incomes that it was split by, and what's owed for it" {
+  var ledger = even_year()
+  ledger.apply(by_income("2025-01"))
+  ledger.both_mark("2025-01")
+  ledger.apply(earns(:second, "2025-01-01", 6000))
+  expect ledger.statement().debt() == Debt { debtor: :first, amount: 200 }
+}
+
+test "one partner can't make a month final alone" {
+  var ledger = even_year()
+  partner = each(Partner.all)
+  for _ in 0..2 { ledger.mark_final(month_of("2025-01"), partner) }
+  ledger.apply(by_income("2025-01"))
+  expect ledger.statement().debt() == Debt { debtor: :first, amount: 2400 }
+}
+
+test "a final month takes no more entries, even if it had none" {
+  var ledger = even_year()
+  month = each("2025-01", "2030-01")
+  ledger.both_mark(month)
+  expect ledger.add_expense(spent("{month}-31", :first, 5, "tea")) fails :month_is_final(_)
+  late = SettleUp { date: day("{month}-01"), payer: :first, amount: 5 }
+  expect ledger.add_settle_up(late) fails :month_is_final(_)
+}
+
+test "a month can't become final while an income that it needs is missing" {
+  var ledger = Ledger()
+  ledger.apply(by_income("2025-01"))
+  ledger.add_expense(spent("2025-01-01", :first, 5, "tea"))
+  expect ledger.both_mark("2025-01") fails NoIncome { .. }
+  expect not ledger.is_final(month_of("2025-01"))
+}

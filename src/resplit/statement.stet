@@ -10,7 +10,12 @@ pub fn SettleUp.owed_by(self, partner: Partner) -> Money {
   if partner == @payer { -@amount } else { @amount }
 }
 
-pub data Month { month: YearMonth, lines: List<Line>, settle_ups: List<SettleUp> }
+pub data Month {
+  month: YearMonth,
+  lines: List<Line>,
+  settle_ups: List<SettleUp>,
+  is_final: Bool = false,
+}
 
 // What one partner owes the other, by where it came from. A negative part is owed to them.
 pub data Balance { consumed: Money = 0, stakes: Money = 0, settled: Money = 0 }
