@@ -1,11 +1,12 @@
 // A couple's records. This is where a user of the library starts.
 import time { YearMonth }
+import ./budget { Budget }
 import ./expenses { Expense }
-import ./shares { Amount, Money, Partner }
+import ./shares { Amount, Money, Partner, Shares }
 import ./statement { Month, SettleUp, Statement }
 import ./terms { Change, Terms }
 
-// Why an entry wasn't recorded. The ledger is then as it was.
+// Why a call was refused. The ledger is then as it was.
 pub type Refusal = month_is_final(YearMonth) | total_too_large
 
 // An open month keeps no shares, so they can't be stale: it's split anew for each statement. A
@@ -129,4 +130,19 @@ pub fn Ledger.statement(self) -> Statement {
   }
 
   Statement { months: @pages.keys().sorted().map(month => @month(month)) }
+}
+
+// How the terms would split `budget`, if `payer` spent it in `month`. Nothing is recorded.
+pub fn Ledger.forecast(self, month: YearMonth, budget: Budget, payer: Partner) -> Shares {
+  claim if @is_final(month) { fails }
+
+  if @is_final(month) { fail Refusal.month_is_final(month) }
+  month_terms = @terms.in_month(month)
+  var total: Money = 0, first: Money = 0
+  for category, amount in budget {
+    total = total.checked_add(amount) else fail Refusal.total_too_large
+    first += month_terms.ratio(category).divide(amount, payer).first
+  }
+
+  Shares { first, second: total - first }
 }

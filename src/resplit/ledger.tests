@@ -1,6 +1,8 @@
+import ./expenses { Category }
 import ./incomes { NoIncome }
 import ./samples { as_gift, by_income, day, earns, even_year, month_of, spent }
 import ./statement { Debt }
+import ./terms { Agreement }
 
 test "a new agreement resplits the past, and earlier settle-ups still count" {
   var ledger = even_year()
@@ -92,4 +94,17 @@ test "a month can't become final while an income that it needs is missing" {
   ledger.add_expense(spent("2025-01-01", :first, 5, "tea"))
   expect ledger.both_mark("2025-01") fails NoIncome { .. }
   expect not ledger.is_final(month_of("2025-01"))
+}
+
+test "a forecast splits each category by its own rule" {
+  var ledger = even_year()
+  from = month_of("2026-01")
+  ledger.apply(:agreement(Agreement { rule: :by_income, from, scope: :only([Category("rent")]) }))
+  var budget = Map<Category, Amount>()
+  budget[Category("rent")] = 2000
+  budget[Category("food")] = 500
+  expect ledger.forecast(from, budget, :first) == Shares { first: 1450, second: 1050 }
+
+  budget[Category("yachts")] = Money.units(Int.max_value())
+  expect ledger.forecast(from, budget, :first) fails :total_too_large
 }
