@@ -1,0 +1,142 @@
+// Reads one line of a journal. README.md describes the format.
+import time { Date, YearMonth }
+import unicode
+import ./resplit/expenses { Category, Expense }
+import ./resplit/incomes { Income }
+import ./resplit/shares { Amount, Money, Partner, Ratio }
+import ./resplit/statement { SettleUp }
+import ./resplit/terms { Agreement, Change, Rule, Scope }
+
+pub data Names { first: Text, second: Text }
+
+pub fn Names.of(self, partner: Partner) -> Str {
+  if partner is :first { @first } else { @second }
+}
+
+pub type Entry =
+  | expense(Expense)
+  | settle_up(SettleUp)
+  | mark_final(YearMonth, Partner)
+  | change(Change)
+  | resplit
+
+// What's wrong with a line, in words for the person who wrote it.
+pub data Mistake { message: Text }
+
+pub fn reject(message: Str) -> never { fail Mistake { message } }
+
+// A comment is a line that begins with #, or what follows a lone #. So "flat #2" is a name.
+pub fn words_of(line: Str) -> List<Str> {
+  if line.trim_start().starts_with("#") { return [] }
+  var words = line.words().list()
+  if words.find("#") is some(at) { words.truncate(at) }
+  words
+}
+
+pub fn read_names(words: [Str]) -> Names {
+  ["partners", first, second] = words else reject("a journal begins with: partners NAME NAME")
+  if unicode.name_key(first) == unicode.name_key(second) { reject("the two names must differ") }
+  Names { first, second }
+}
+
+pub fn read_entry(words: [Str], names: Names) -> Entry {
+  match words {
+    ["spend" | "buy", ..] => :expense(read_expense(words, names))
+    ["gift", "spend" | "buy", ..] => {
+      :expense(Expense { ..read_expense(words[1..], names), is_gift: true })
+    }
+    ["gift", ..] => reject("expected spend or buy after gift")
+    ["settle", date, who, amount] => :settle_up(SettleUp {
+      date: read_date(date),
+      payer: read_partner(who, names),
+      amount: read_amount(amount),
+    })
+    ["settle", ..] => reject("expected: settle DATE PAYER AMOUNT")
+    ["income", date, who, amount] => :change(:income(Income {
+      from: read_date(date),
+      partner: read_partner(who, names),
+      monthly: read_amount(amount),
+    }))
+    ["income", ..] => reject("expected: income DATE NAME MONTHLY-AMOUNT")
+    ["agree", months, rule, ..] => :change(:agreement(read_agreement(months, rule, words[3..])))
+    ["agree", ..] => reject("expected: agree MONTH[..MONTH] RULE [CATEGORY...]")
+    ["final", month, who] => :mark_final(read_month(month), read_partner(who, names))
+    ["final", ..] => reject("expected: final MONTH NAME")
+    ["resplit"] => :resplit
+    ["resplit", ..] => reject("expected nothing after resplit")
+    else => reject("expected spend, buy, gift, settle, income, agree, final or resplit")
+  }
+}
+
+fn read_expense(words: [Str], names: Names) -> Expense {
+  [verb, date, who, amount, category, ..] =
+    words else reject("expected a date, a payer, an amount and a category")
+  rest = words[5..].join(" ")
+  is_lasting = verb == "buy"
+  if is_lasting and rest.is_empty() { reject("name what was bought, after its category") }
+  Expense {
+    date: read_date(date),
+    payer: read_partner(who, names),
+    amount: read_amount(amount),
+    category: read_category(category),
+    asset: if is_lasting { rest } else { none },
+    note: rest,
+  }
+}
+
+fn read_agreement(months: Str, rule: Str, categories: [Str]) -> Agreement {
+  (first, last) = months.cut_text("..")
+  from = read_month(first)
+  through = last.map(read_month)
+  if (through else from) < from { reject("the agreement ends before it begins") }
+  scope: Scope = if categories.is_empty() {
+    :everything
+  } else {
+    :only(categories.map(read_category))
+  }
+
+  Agreement { rule: read_rule(rule), from, through, scope }
+}
+
+fn read_rule(word: Str) -> Rule {
+  match word {
+    "evenly" => :evenly
+    "by-income" => :by_income
+    else =>
+      :fixed(ratio_of(word) else reject("{word} isn't evenly, by-income or a ratio like 60:40"))
+  }
+}
+
+fn ratio_of(word: Str) -> Ratio? {
+  (left, some(right)) = word.cut(':') else return none
+  (first, second) = (try left.to_int(), try right.to_int())
+  if min(first, second) >= 0 and max(first, second) > 0 { Ratio { first, second } } else { none }
+}
+
+// These would otherwise be misread in silence: "1 800 rent", "rent, food" and "rent #remark".
+fn read_category(word: Str) -> Category {
+  if Money.read(word) is not none or word.contains(",") or word.starts_with("#") {
+    reject("{word} can't be a category, which isn't a number and has no comma or leading #")
+  }
+
+  Category(word)
+}
+
+fn read_partner(word: Str, names: Names) -> Partner {
+  key = unicode.name_key(word)
+  Partner.all.first_where(partner => unicode.name_key(names.of(partner)) == key)
+    else reject("{word} is neither {names.first} nor {names.second}")
+}
+
+fn read_amount(word: Str) -> Amount {
+  money = Money.read(word) else reject("{word} isn't an amount like 1200 or 12.50")
+  Amount.of(money) else reject("an amount can't be negative")
+}
+
+fn read_date(word: Str) -> Date {
+  Date.read(word) else reject("{word} isn't a date like 2025-01-31")
+}
+
+fn read_month(word: Str) -> YearMonth {
+  YearMonth.read(word) else reject("{word} isn't a month like 2025-01")
+}
