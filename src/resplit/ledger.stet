@@ -9,6 +9,15 @@ import ./terms { Change, Terms }
 // Why a call was refused. The ledger is then as it was.
 pub type Refusal = month_is_final(YearMonth) | total_too_large
 
+pub Refusal is Shown {
+  fn text(self) -> Text {
+    match self {
+      :month_is_final(month) => "both partners have marked {month} final"
+      :total_too_large => "the amounts add up to more than {Money.units(Int.max_value())}"
+    }
+  }
+}
+
 // An open month keeps no shares, so they can't be stale: it's split anew for each statement. A
 // final one keeps the shares that it had when it became final.
 type Page = open(Entries) | final(Month)

@@ -1,0 +1,54 @@
+// Replays a journal into a ledger, in the order in which its lines were written.
+import ./entries { Entry, Mistake, Names, reject }
+import ./resplit/incomes { NoIncome }
+import ./resplit/ledger { Ledger, Refusal }
+import ./resplit/terms { Change }
+
+// The ledger has what came before the `resplit` line, and `proposed` has what came after it.
+pub data Journal { names: Names, ledger: Ledger, proposed: List<Change>? = none }
+
+pub fn parse(text: Str) -> Journal {
+  var started: Journal? = none
+  for index, line in text.trim_prefix("\u{feff}").lines() {
+    words = entries.words_of(line)
+    if words.is_empty() { continue }
+    add_line(edit started, words) catch e { reject("line {index + 1}: {e.message}") }
+  }
+
+  started else reject("the journal is empty")
+}
+
+fn add_line(edit started: Journal?, words: [Str]) {
+  if edit started is some(journal) {
+    entry = entries.read_entry(words, journal.names)
+    journal.record(entry) catch e {
+      match e {
+        Mistake(mistake) => fail mistake
+        Refusal(refusal) => reject("{refusal}")
+        NoIncome(missing) => reject(explain_no_income(missing, journal.names))
+      }
+    }
+  } else {
+    started = Journal { names: entries.read_names(words), ledger: Ledger() }
+  }
+}
+
+fn Journal.record(edit self, entry: Entry) {
+  if edit @proposed is some(changes) {
+    :change(change) = entry else reject("only income and agree lines can follow resplit")
+    return changes.push(change)
+  }
+
+  match entry {
+    :expense(expense) => @ledger.add_expense(expense)
+    :settle_up(settle_up) => @ledger.add_settle_up(settle_up)
+    :mark_final(month, partner) => @ledger.mark_final(month, partner)
+    :change(change) => @ledger.apply(change)
+    :resplit => @proposed = List<Change>()
+  }
+}
+
+pub fn explain_no_income(missing: NoIncome, names: Names) -> Text {
+  "{missing.month} is split by income, so enter what {names.of(missing.partner)} earned from "
+    + "{missing.month.first_day()}, even if it was 0, above the agreement"
+}
