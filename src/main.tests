@@ -1,0 +1,93 @@
+// These tests run the real main on a simulated machine.
+import server/scenarios { CommandResult, run_command, write_file }
+
+const two_months = """
+  partners Ann Ben
+  income 2025-01-01 Ann 6000
+  income 2025-01-01 Ben 4000
+  spend 2025-01-01 Ann 2000 rent
+  spend 2025-02-01 Ann 2000 rent
+  gift spend 2025-02-14 Ben 90 dining
+  buy 2025-02-10 Ben 5000 transport car
+  settle 2025-02-28 Ann 500
+  final 2025-01 Ann
+  final 2025-01 Ben
+  resplit
+  """
+
+fn with_tool(scene: fn()) { scenarios.run(main, autostart: false, scene) }
+
+fn resplit(changes: Str, options: Str = "") -> CommandResult {
+  run_command("- {options}", input: "{two_months}\n{changes}")
+}
+
+test "a resplit is reported by month, by stake and in total" with scenarios {
+  expected = """
+    Shares of each month
+    Month       Spent       Ann       Ben  Change for Ann
+    2025-01  2,000.00  1,000.00  1,000.00           final
+    2025-02  7,090.00  4,200.00  2,890.00         +700.00
+
+    Stakes in lasting purchases
+    Purchase      Cost       Ann       Ben  Change for Ann
+    car       5,000.00  3,000.00  2,000.00         +500.00
+
+    What Ann owes Ben
+    For                Before      After   Change
+    Money consumed  -2,000.00  -1,800.00  +200.00
+    Stakes           2,500.00   3,000.00  +500.00
+    Settle-ups        -500.00    -500.00        -
+    Balance              0.00     700.00  +700.00
+
+    Ann owes Ben 700.00.
+
+    """
+  with_tool(() => {
+    expect resplit("agree 2025-01 by-income") == CommandResult { stdout: expected }
+  })
+}
+
+test "either partner may owe, or neither" with scenarios {
+  with_tool(() => {
+    expect resplit("agree 2025-01 1:3 rent").stdout.ends_with("\nBen owes Ann 500.00.\n")
+    expect resplit("agree 2025-01 1:3 rnet").stdout
+      .ends_with("covers rnet, which no expense has.\n\nAnn and Ben are even.\n")
+  })
+}
+
+test "each expense can be listed" with scenarios {
+  expected = """
+    Shares of each expense
+    Date        Payer  Kind      Category   Note    Amount       Ann       Ben
+    2025-01-01  Ann    consumed  rent             2,000.00  1,000.00  1,000.00
+    2025-02-01  Ann    consumed  rent             2,000.00  1,200.00    800.00
+    2025-02-10  Ben    lasting   transport  car   5,000.00  2,500.00  2,500.00
+    2025-02-14  Ben    gift      dining              90.00      0.00     90.00
+    """
+  with_tool(() => {
+    expect resplit("agree 2025-01 by-income rent", "--expenses").stdout.starts_with(expected)
+  })
+}
+
+test "a bad journal exits with 1, and one that can't be read with 2" with scenarios {
+  with_tool(() => {
+    expect resplit("agree soon evenly") == CommandResult {
+      exit_code: 1,
+      stderr: "resplit: line 12: soon isn't a month like 2025-01\n",
+    }
+
+    write_file("unknown", "partners A B\nspend 2025-01-01 A 1 tea\nagree 2025-01 by-income")
+    expect run_command("unknown").stderr.contains("enter what A earned from 2025-01-01")
+    write_file("binary", [u8(0xff)])
+    expect run_command("binary").exit_code == 1
+    expect run_command("missing").exit_code == 2
+  })
+}
+
+test "a damaged journal is answered or refused, and never panics" (position: u16, byte: u8?) {
+  var input = concat([two_months, "\nagree 2025-01..2025-02 60:40 rent"])
+  at = Int(position) % input.size
+  if byte is some(other) { input[at] = other } else { input.truncate(at) }
+  book = journal.parse(input.utf8_lossy()) catch _ { return }
+  _ = report.summary(Preview(book.ledger, book.proposed else []), book.names)
+}
