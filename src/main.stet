@@ -2,23 +2,38 @@
 import cli
 import io
 import system
-import ./entries { Mistake }
+import time { YearMonth }
+import ./entries
 import ./journal { Journal }
 import ./report
+import ./resplit/budget { typical_month }
+import ./resplit/catch_up { NeverClears }
+import ./resplit/incomes { NoIncome }
+import ./resplit/ledger { Refusal }
 import ./resplit/preview { Preview }
+import ./resplit/shares { Amount }
 
 // Resplits a couple's past spending, and says who owes whom.
 data Options {
   file: cli.FileOrDash,  // the journal, or - for standard input
-  expenses: Bool,        // list each expense with its two shares
-}
+  expenses: Bool,  // list each expense with its two shares
+  limit: Amount?,  // plan a catch-up, in which whoever owes pays at most this much extra a month
+  from: YearMonth?,  // start it in this month, and not the one after the journal's last
+} where from is none or limit is not none, "--from needs --limit"
 
-Options is cli.Cli { file as "JOURNAL" }
+Options is cli.Cli {
+  file as "JOURNAL", limit as "--limit AMOUNT", from as "--from YYYY-MM"
+}
 
 fn answer(text: Str, options: Options) -> Text {
   book = journal.parse(text)
-  describe(book, options) catch missing {
-    entries.reject(journal.explain_no_income(missing, book.names))
+  describe(book, options) catch e {
+    entries.reject(match e {
+      NoIncome(missing) => journal.explain_no_income(missing, book.names)
+      Refusal(refusal) => "there's no plan, since {refusal}"
+      NeverClears(_) => "no temporary split would clear the balance: the limit, or the other "
+        + "partner's share of everyday spending, is too small"
+    })
   }
 }
 
@@ -30,6 +45,12 @@ fn describe(book: Journal, options: Options) -> Text {
   }
 
   sections.push(report.summary(preview, book.names))
+  if options.limit is some(limit) and preview.after.debt() is some(debt) {
+    start = options.from else preview.after.next_month() else fail NeverClears {}
+    steps = catch_up.plan(preview.changed, debt, limit, start, typical_month(preview.after))
+    sections.push(report.plan(steps, debt.debtor, book.names))
+  }
+
   sections.join("\n")
 }
 

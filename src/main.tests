@@ -91,3 +91,35 @@ test "a damaged journal is answered or refused, and never panics" (position: u16
   book = journal.parse(input.utf8_lossy()) catch _ { return }
   _ = report.summary(Preview(book.ledger, book.proposed else []), book.names)
 }
+
+test "a limit adds a plan, which follows the new agreement" with scenarios {
+  expected = """
+    Catch-up plan: Ann pays extra for 3 months
+    Month    Expected       Ann     Ben  Split  Usual split   Extra  Still owed
+    2025-03  2,000.00  1,500.00  500.00  75:25        60:40  300.00      400.00
+    2025-04  2,000.00  1,500.00  500.00  75:25        60:40  300.00      100.00
+    2025-05  2,000.00  1,300.00  700.00  65:35        60:40  100.00        0.00
+
+    """
+  agreement = "agree 2025-01 by-income"
+  with_tool(() => {
+    expect resplit(agreement, "--limit 300").stdout.ends_with(expected)
+    expect resplit(agreement, "--limit 300 --from 2026-03").stdout
+      .ends_with(expected.replace("2025", "2026"))
+    expect resplit("", "--limit 300") == resplit("")  // They're even, so there's nothing to plan.
+  })
+}
+
+test "a plan that can't work is refused" with scenarios {
+  agreement = "agree 2025-01 by-income"
+  with_tool(() => {
+    expect resplit(agreement, "--limit 300 --from 2025-01") == CommandResult {
+      exit_code: 1,
+      stderr: "resplit: there's no plan, since both partners have marked 2025-01 final\n",
+    }
+
+    expect resplit(agreement, "--limit 1 --from 9999-01").stderr.contains("no temporary split")
+    expect resplit(agreement, "--limit=-1").exit_code == 2
+    expect resplit(agreement, "--from 2026-01").exit_code == 2
+  })
+}

@@ -2,11 +2,12 @@
 import printf
 import unicode { Align }
 import ./entries { Names }
+import ./resplit/catch_up { Step }
 import ./resplit/expenses { Expense }
 import ./resplit/preview { Preview }
-import ./resplit/shares { Money, Partner }
+import ./resplit/shares { Money, Partner, Shares }
 import ./resplit/stakes
-import ./resplit/statement { Balance, Statement }
+import ./resplit/statement { Statement }
 
 fn money(amount: Money) -> Text { amount.text().with_commas() }
 
@@ -122,4 +123,33 @@ pub fn each_expense(statement: Statement, names: Names) -> Text {
 
 fn kind(expense: Expense) -> Text {
   if expense.is_gift { "gift" } else if expense.asset is none { "consumed" } else { "lasting" }
+}
+
+pub fn plan(steps: [Step], debtor: Partner, names: Names) -> Text {
+  var rows: List<List<Text>> = [
+    ["Month", "Expected", names.first, names.second, "Split", "Usual split", "Extra", "Still owed"],
+  ]
+  for step in steps {
+    rows.push([
+      "{step.month}",
+      money(step.temporary.total()),
+      money(step.temporary.first),
+      money(step.temporary.second),
+      percentages(step.temporary),
+      percentages(step.usual),
+      money(step.extra),
+      money(step.still_owed),
+    ])
+  }
+
+  titled_table(
+    "Catch-up plan: {names.of(debtor)} pays extra for {steps.size.with_noun("month", "months")}",
+    rows,
+  )
+}
+
+// This is only a guide. The amounts beside it are exact.
+fn percentages(split: Shares) -> Text {
+  first = split.first.units.mul_div(100, split.total().units, :half_even) else return "-"
+  "{first}:{100 - first}"
 }

@@ -8,6 +8,7 @@ import ./terms { Change }
 pub type Preview {
   pub readonly before: Statement,
   pub readonly after: Statement,
+  pub readonly changed: Ledger,  // The ledger to go on with, if they accept.
   // Categories that a new agreement names and no expense has, which may be misspelled.
   pub readonly unused_categories: List<Category>,
 } where before.months.size == after.months.size
@@ -19,7 +20,7 @@ pub fn Preview.new(ledger: Ledger, changes: [Change]) -> Preview {
   for change in changes { changed.apply(change) }
 
   unused_categories = find_unused_categories(before, changes)
-  Preview { before, after: changed.statement(), unused_categories }
+  Preview { before, after: changed.statement(), changed, unused_categories }
 }
 
 fn find_unused_categories(statement: Statement, changes: [Change]) -> List<Category> {

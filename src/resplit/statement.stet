@@ -52,6 +52,9 @@ pub fn Month.owed_by(self, partner: Partner) -> Balance {
 // Every month that has an entry, earliest first.
 pub data Statement { months: List<Month> }
 
+// The month after the last one. It's none if there are no months, or the calendar ends there.
+pub fn Statement.next_month(self) -> YearMonth? { (try @months.last()).month.plus_months(1) }
+
 pub fn Statement.owed_by(self, partner: Partner) -> Balance {
   claim (result.consumed + result.stakes + result.settled).units
     == @months.sum(month => shortfall(month, partner))
