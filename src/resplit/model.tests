@@ -1,0 +1,167 @@
+// Compares the ledger with a slow model of the spec, which counts in plain cents and calls none of
+// the library's code.
+import time { Date, YearMonth }
+import ./expenses { Category, Expense }
+import ./incomes { Income }
+import ./ledger { Ledger }
+import ./shares { Money, Partner, Ratio }
+import ./stakes
+import ./statement { SettleUp }
+import ./terms { Agreement, Rule, Scope }
+
+// There are few months and categories, so that events often meet.
+type MonthNumber = Int where 1 <= it <= 3
+type DayNumber = Int where 1 <= it <= 28
+type Cents = Int where 0 <= it <= 10_000_000
+type Topic = rent | food
+type Deal = halves | incomes | one_to_two
+
+data Cost {
+  month: MonthNumber,
+  payer: Partner,
+  cents: Cents,
+  topic: Topic,
+  is_car: Bool,
+  is_gift: Bool,
+}
+
+type Event =
+  | spend(Cost)
+  | settle(MonthNumber, Partner, Cents)
+  | earn(MonthNumber, DayNumber, Partner, Cents)
+  | agree(Deal, from: MonthNumber, length: MonthNumber?, only: Topic?)
+  | mark(MonthNumber, Partner)
+
+// All that counts for a month is what happened until both had marked it.
+fn until_final(events: [Event], month: MonthNumber) -> [Event] {
+  for end in 0..events.size {
+    past = events[..end]
+    if past.has(:mark(month, :first)) and past.has(:mark(month, :second)) { return past }
+  }
+
+  events
+}
+
+fn model_income(events: [Event], who: Partner, month: MonthNumber) -> Int {
+  days = if month == 2 { 28 } else { 31 }
+  var total = 0
+  for day in 1..=days {
+    var since = (0, 0), rate = 0
+    for event in events {
+      :earn(from_month, from_day, earner, cents) = event else continue
+      from: (Int, Int) = (from_month, from_day)
+      if earner == who and since <= from and from <= (month, day) {
+        since = from
+        rate = cents
+      }
+    }
+
+    total += rate
+  }
+
+  (2 * total + days) / (2 * days)
+}
+
+// The cents that the payer bears.
+fn model_share(events: [Event], cost: Cost) -> Int {
+  if cost.is_gift { return cost.cents }
+  var deal = Deal.halves
+  for event in events {
+    :agree(agreed, from, length, only) = event else continue
+    in_force = from <= cost.month < from + (length else 99)
+    if in_force and (only is none or only == cost.topic) { deal = agreed }
+  }
+
+  earned = (model_income(events, :first, cost.month), model_income(events, :second, cost.month))
+  (first, second) = match deal {
+    :incomes if earned != (0, 0) => earned
+    :one_to_two => (1, 2)
+    else => (1, 1)
+  }
+
+  own = if cost.payer is :first { first } else { second }
+  (2 * cost.cents * own + first + second) / (2 * (first + second))
+}
+
+data Outcome { first_owes: Int = 0, first_stake: Int = 0, car_cost: Int = 0 }
+
+fn model_outcome(all_events: [Event]) -> Outcome {
+  var outcome = Outcome {}
+  for month in 1..=3 {
+    events = until_final(all_events, month)
+    for event in events {
+      if event is :settle(when, payer, cents) and when == month {
+        outcome.first_owes += if payer is :first { -cents } else { cents }
+      }
+
+      if event is :spend(cost) and cost.month == month {
+        own = model_share(events, cost)
+        (bears, paid) = if cost.payer is :first {
+          (own, Int(cost.cents))
+        } else {
+          (cost.cents - own, 0)
+        }
+
+        outcome.first_owes += bears - paid
+        if cost.is_car {
+          outcome.car_cost += cost.cents
+          outcome.first_stake += if cost.is_gift { cost.cents - paid } else { bears }
+        }
+      }
+    }
+  }
+
+  outcome
+}
+
+fn on(month: Int, day: Int = 1) -> Date { Date.of(2025, month, day) else panic("that's a date") }
+fn in_2025(month: Int) -> YearMonth { on(month).year_month() }
+
+fn enter(edit book: Ledger, event: Event) {
+  match event {
+    :spend(cost) => book.add_expense(Expense {
+      date: on(cost.month),
+      payer: cost.payer,
+      amount: Money.units(cost.cents),
+      category: Category(cost.topic.name),
+      asset: if cost.is_car { "car" } else { none },
+      is_gift: cost.is_gift,
+    })
+    :settle(month, payer, cents) => {
+      book.add_settle_up(SettleUp { date: on(month), payer, amount: Money.units(cents) })
+    }
+    :earn(month, day, partner, cents) => {
+      book.apply(:income(Income { partner, from: on(month, day), monthly: Money.units(cents) }))
+    }
+    :agree(deal, from, length, only) => {
+      rule: Rule = match deal {
+        :halves => :evenly
+        :incomes => :by_income
+        :one_to_two => :fixed(Ratio { first: 1, second: 2 })
+      }
+
+      through = length.map(months => in_2025(from + months - 1))
+      scope: Scope = if only is some(topic) { :only([Category(topic.name)]) } else { :everything }
+      book.apply(:agreement(Agreement { rule, from: in_2025(from), through, scope }))
+    }
+    :mark(month, partner) => book.mark_final(in_2025(month), partner)
+  }
+}
+
+test "the ledger agrees with the model after every event" (generated: List<Event>) {
+  var events: List<Event> = [:earn(1, 1, :first, 0), :earn(1, 1, :second, 0)], book = Ledger()
+  events.extend(generated)
+  for at, event in events {
+    // The model ignores an entry for a final month, and so notices any other that's refused.
+    enter(edit book, event) catch :month_is_final(_) {}
+    now = book.statement()
+    assets = stakes.assets(now)
+    expect model_outcome(events[..at + 1]) == Outcome {
+      first_owes: now.owed_by(:first).total().units,
+      first_stake: assets.sum(asset => asset.stakes.first.units),
+      car_cost: assets.sum(asset => asset.cost.units),
+    }
+
+    expect now.owed_by(:second).total() == -now.owed_by(:first).total()
+  }
+}
