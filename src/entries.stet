@@ -130,6 +130,9 @@ fn read_partner(word: Str, names: Names) -> Partner {
 
 fn read_amount(word: Str) -> Amount {
   money = Money.read(word) else reject("{word} isn't an amount like 1200 or 12.50")
+
+  // Whoever writes 1.200 more likely means 1200 than 1.20.
+  if (word.cut('.').1 else "").size > 2 { reject("{word} has more than two decimal places") }
   Amount.of(money) else reject("an amount can't be negative")
 }
 

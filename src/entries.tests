@@ -34,6 +34,7 @@ test "the other entries are read" {
 test "an amount is never rounded or guessed at" {
   amount = each("1.005", "1,200", "$5", "92233720368547758.08")
   expect mistake_in("settle 2025-01-02 Ben {amount}").contains("isn't an amount")
+  expect mistake_in("settle 2025-01-02 Ben 1.200") == "1.200 has more than two decimal places"
   expect mistake_in("settle 2025-01-02 Ben -1") == "an amount can't be negative"
   expect mistake_in("spend 2025-01-02 Ben 1 800 rent").starts_with("800 can't be a category")
 }
