@@ -132,6 +132,12 @@ pub fn Ledger.month(self, month: YearMonth) -> Month {
 }
 
 pub fn Ledger.statement(self) -> Statement {
+  // No month is left out or counted twice.
+  claim if succeeds { result.months.size == @pages.size }
+  claim if succeeds {
+    every month, _ in @pages { result.months.has(@month(month)) }
+  }
+
   claim if succeeds {
     every month: YearMonth {
       if @final_month(month) is some(kept) { result.months.has(kept) }

@@ -36,6 +36,11 @@ pub spec fn shortfall(month: Month, partner: Partner) -> Int {
   for_expenses - handed_over
 }
 
+// No cent appears or vanishes: what one partner is short, the other has overpaid.
+pub proof fn shortfalls_cancel(month: Month) {
+  claim shortfall(month, :first) + shortfall(month, :second) == 0
+}
+
 pub fn Month.owed_by(self, partner: Partner) -> Balance {
   claim (result.consumed + result.stakes + result.settled).units == shortfall(self, partner)
 
