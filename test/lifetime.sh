@@ -1,0 +1,26 @@
+#!/bin/sh
+# Runs sixty years of spending, 216,000 expenses, through the built program.
+set -e
+
+awk 'BEGIN {
+  print "partners Ann Ben"
+  for (year = 1960; year < 2020; year++) for (number = 1; number <= 12; number++) {
+    month = sprintf("%d-%02d", year, number)
+    print "income " month "-01 Ann 6000"
+    print "income " month "-01 Ben 4000"
+    for (i = 0; i < 150; i++) {
+      print "spend " month "-05 Ann 10 food"
+      print "spend " month "-06 Ben 10 fun"
+    }
+    if (year < 2000) print "final " month " Ann\nfinal " month " Ben"
+  }
+  print "resplit\nagree 1960-01 by-income food"
+}' > journal
+
+"$PROGRAM" journal --limit 700 --expenses > out
+
+# Each of the 240 open months moves a tenth of its 1,500 of food. That's 51 times 700, and 300.
+grep -qx 'Ann owes Ben 36,000.00.' out
+grep -qx 'Catch-up plan: Ann pays extra for 52 months' out
+tail -n 1 out | grep -Eq '^2024-04 .* 300\.00 +0\.00$'
+test "$(grep -c ' final$' out)" = 480
