@@ -14,3 +14,19 @@
 5. Our stakes in a lasting purchase add up to what it cost.
 6. The catch-up plan never asks for more than the paying partner's monthly limit.
 7. The plan stops precisely when the balance is cleared: not a cent short, a cent over or a month late.
+
+## Other rules
+- Until an agreement covers an expense, it's split evenly. Where agreements overlap, the one entered last wins.
+- Each expense is rounded by itself to the nearest cent. At exactly half a cent, its payer bears the odd one.
+- An income that changes during a month counts by its days, and the month's earnings are rounded to the nearest cent.
+- An income that wasn't entered isn't zero. If an open month needs one that isn't known from its first day, there's no statement, and the month can't become final.
+- Under a rule by income, a partner who earned nothing bears nothing. If neither earned anything, the month is split evenly.
+- One partner's mark protects nothing, and can't be withdrawn. It still counts if the month changes before the other's.
+- A final month refuses new expenses and settle-ups. Date a forgotten one in an open month.
+- The giver bears a gift toward a lasting purchase, and the other partner owns that stake.
+- Stakes are counted at cost. There's no depreciation or resale.
+- Names of partners, categories and assets are compared without regard to case.
+- There's one currency, and amounts can't be negative, so enter a partly refunded expense at what it finally cost. A ledger refuses an entry that would take its total past 2^63 - 1 cents.
+- A plan expects the monthly average of each category, rounded down, over the twelve months that end with the latest everyday expense, or over all of them if there are fewer. Gifts and lasting purchases are left out.
+- A plan starts by default in the month after the last that has an expense, a settle-up or a mark. It can't include a final month.
+- A month of a plan repays no more than the other partner's usual share, so a plan pauses while that's nothing. It's refused if it wouldn't end by the year 9999.
