@@ -66,7 +66,7 @@ It's in src/resplit, and does no input or output. [demo/library.stet](demo/libra
 ## What's proved, and what's tested
 
 Proved of the library, for every call that gives an answer:
-- The two shares of each expense add up to it exactly. Each is within half a cent of its part under the ratio that was chosen.
+- The two shares of each expense add up to it exactly. Unless it's a gift, each is within half a cent of its part under the ratio that was chosen.
 - A gift is borne wholly by its giver, and adds nothing to what either owes.
 - A month becomes final at the second partner's mark, with the shares that it has then. Nothing that's entered later changes it, and every statement has it.
 - A statement's balance is a partner's shares, less what they paid and what they handed over on the whole. What one owes, the other is owed.
@@ -74,7 +74,7 @@ Proved of the library, for every call that gives an answer:
 - No month of a plan asks the debtor for more than the limit beyond their forecast share, and the other partner pays just that much less. The extras add up to exactly the debt that the plan was given, and it has no month after that's cleared.
 
 Only tested:
-- Against an independent model, on generated histories: that every entry is recorded, which agreement and incomes give an expense its ratio, and gathering the payments for an asset.
+- Against an independent model, on generated histories: that every entry is recorded and a first mark is kept, which agreement and incomes give an expense its ratio, and gathering the payments for an asset.
 - By examples: dividing the balance into consumption, stakes and settle-ups; previews; the budget and its forecast; that a plan is found when there is one, and that following it leaves the couple even; reading the journal; and the report, also on sixty years of spending.
 
 That no share is negative and no sum overflows is checked at run time, wherever the compiler hasn't ruled it out.
