@@ -22,18 +22,30 @@ pub data Balance { consumed: Money = 0, stakes: Money = 0, settled: Money = 0 }
 
 pub fn Balance.total(self) -> Money { @consumed + @stakes + @settled }
 
-// What `partner` should have paid, less what they did pay.
-pub spec fn shortfall(month: Month, partner: Partner) -> Int {
-  for_expenses = month.lines.sum(line => {
-    paid = if line.expense.payer == partner { line.expense.amount.units } else { 0 }
-    line.shares.of(partner).units - paid
-  })
+// The cents of `line` that `partner` bears, less those that they paid.
+pub spec fn unpaid(line: Line, partner: Partner) -> Int {
+  paid = if line.expense.payer == partner { line.expense.amount.units } else { 0 }
+  line.shares.of(partner).units - paid
+}
 
-  handed_over = month.settle_ups.sum(settle_up => {
+pub spec fn unpaid_consumption(month: Month, partner: Partner) -> Int {
+  month.lines.sum(line => if line.expense.asset is none { unpaid(line, partner) } else { 0 })
+}
+
+pub spec fn unpaid_stakes(month: Month, partner: Partner) -> Int {
+  month.lines.sum(line => if line.expense.asset is none { 0 } else { unpaid(line, partner) })
+}
+
+// The cents that `partner` handed to the other, less those that they were handed.
+pub spec fn handed_over(month: Month, partner: Partner) -> Int {
+  month.settle_ups.sum(settle_up => {
     if settle_up.payer == partner { settle_up.amount.units } else { -settle_up.amount.units }
   })
+}
 
-  for_expenses - handed_over
+// What `partner` should have paid, less what they did pay.
+pub spec fn shortfall(month: Month, partner: Partner) -> Int {
+  month.lines.sum(line => unpaid(line, partner)) - handed_over(month, partner)
 }
 
 // No cent appears or vanishes: what one partner is short, the other has overpaid.
@@ -43,6 +55,9 @@ pub proof fn shortfalls_cancel(month: Month) {
 
 pub fn Month.owed_by(self, partner: Partner) -> Balance {
   claim (result.consumed + result.stakes + result.settled).units == shortfall(self, partner)
+  claim result.consumed.units == unpaid_consumption(self, partner)
+  claim result.stakes.units == unpaid_stakes(self, partner)
+  claim result.settled.units == -handed_over(self, partner)
 
   var balance = Balance {}
   for line in @lines {
@@ -64,6 +79,11 @@ pub fn Statement.owed_by(self, partner: Partner) -> Balance {
   claim (result.consumed + result.stakes + result.settled).units
     == @months.sum(month => shortfall(month, partner))
 
+  // Money that was consumed, stakes and settle-ups are kept apart.
+  claim result.consumed.units == @months.sum(month => unpaid_consumption(month, partner))
+  claim result.stakes.units == @months.sum(month => unpaid_stakes(month, partner))
+  claim result.settled.units == -@months.sum(month => handed_over(month, partner))
+
   var balance = Balance {}
   for month in @months {
     owed = month.owed_by(partner)
@@ -73,6 +93,22 @@ pub fn Statement.owed_by(self, partner: Partner) -> Balance {
   }
 
   balance
+}
+
+// What one partner owes over a whole statement, the other is owed.
+pub proof fn balances_cancel(statement: Statement) {
+  claim statement.owed_by(:first).total() == -statement.owed_by(:second).total()
+
+  prove every month in statement.months {
+    shortfall(month, :first) + shortfall(month, :second) == 0
+  } by {
+    shortfalls_cancel(month)
+  }
+
+  prove statement.months.sum(month => shortfall(month, :first) + shortfall(month, :second)) == 0
+  prove statement.months.sum(month => shortfall(month, :first))
+      + statement.months.sum(month => shortfall(month, :second))
+    == 0
 }
 
 pub data Debt { debtor: Partner, amount: Amount } where amount > 0
