@@ -34,6 +34,7 @@ pub fn Line.divided(take expense: Expense, ratio: Ratio) -> Line {
   proved require not expense.is_gift
   claim result.expense == old expense
   claim is_proportional(result.shares, result.expense.amount, ratio)
+  claim result.shares == ratio.divide(result.expense.amount, result.expense.payer)
 
   shares = ratio.divide(expense.amount, expense.payer)
   Line { expense, shares }

@@ -53,6 +53,10 @@ pub fn Ratio.divide(self, amount: Amount, payer: Partner) -> Shares {
   claim is_proportional(result, amount, self)
   claim never panics
 
+  // The partner who didn't pay is never rounded up by as much as half a cent.
+  claim (2 * result.of(payer.other()).units - 1) * (@first + @second)
+    < 2 * amount.units * @of(payer.other())
+
   whole = i128(@first) + i128(@second)
   exact = i128(amount.units) * i128(@of(payer))
   own = Money.units(Int((exact + whole / 2) / whole))
