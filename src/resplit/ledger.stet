@@ -1,5 +1,5 @@
 // A couple's records. This is where a user of the library starts.
-import time { YearMonth }
+import time { Date, YearMonth }
 import ./budget { Budget }
 import ./expenses { Expense }
 import ./shares { Amount, Money, Partner, Shares }
@@ -28,6 +28,25 @@ data Entries {
   marked_by: Partner? = none,
 }
 
+spec fn Page.expenses(self) -> [Expense] {
+  match self {
+    :open(entries) => entries.expenses
+    :final(kept) => kept.lines.map(line => line.expense)
+  }
+}
+
+spec fn Page.settle_ups(self) -> [SettleUp] {
+  match self {
+    :open(entries) => entries.settle_ups
+    :final(kept) => kept.settle_ups
+  }
+}
+
+spec fn Page.cents(self) -> Int {
+  @expenses().sum(expense => expense.amount.units)
+    + @settle_ups().sum(settle_up => settle_up.amount.units)
+}
+
 fn Entries.split(self, month: YearMonth, terms: Terms) -> Month {
   // Each entry is counted exactly once.
   claim if succeeds {
@@ -54,8 +73,44 @@ pub type Ledger {
       if (old self).final_month(month) is some(kept) { @final_month(month) == kept }
     }
   }
+  // Nor does one drop or alter an entry.
+  claim every method {
+    every month: YearMonth {
+      (old self).expenses_in(month).is_prefix_of(@expenses_in(month))
+        and (old self).settle_ups_in(month).is_prefix_of(@settle_ups_in(month))
+    }
+  }
+  claim every method except [apply] { identical(@terms, old @terms) }
+  claim every method except [mark_final] {
+    every month: YearMonth { @has_same_marks(old self, month) }
+  }
+  claim every month, page in @pages {
+    if page is :final(kept) { kept.month == month and kept.is_final }
+  }
+  claim @turnover.units == @pages.values().sum(page => page.cents())
 
-pub fn Ledger.new() -> Ledger { Ledger { terms: Terms(), pages: Map(), turnover: 0 } }
+pub fn Ledger.new() -> Ledger {
+  claim result.pages.is_empty() and identical(result.terms, Terms())
+
+  Ledger { terms: Terms(), pages: Map(), turnover: 0 }
+}
+
+pub spec fn Ledger.expenses_in(self, month: YearMonth) -> [Expense] {
+  if @pages.get(month) is some(page) { page.expenses() } else { [] }
+}
+
+pub spec fn Ledger.settle_ups_in(self, month: YearMonth) -> [SettleUp] {
+  if @pages.get(month) is some(page) { page.settle_ups() } else { [] }
+}
+
+pub spec fn Ledger.has_same_marks(self, other: Ledger, month: YearMonth) -> Bool {
+  @marked_by(month) == other.marked_by(month) and @is_final(month) == other.is_final(month)
+}
+
+// There are just two reasons to refuse an entry.
+pub spec fn Ledger.accepts(self, date: Date, amount: Amount) -> Bool {
+  not @is_final(date.year_month()) and @turnover.units + amount.units <= Int.max_value()
+}
 
 pub spec fn Ledger.final_month(self, month: YearMonth) -> Month? {
   if @pages.get(month) is some(:final(kept)) { kept } else { none }
@@ -69,24 +124,41 @@ pub fn Ledger.marked_by(self, month: YearMonth) -> Partner? {
 pub fn Ledger.is_final(self, month: YearMonth) -> Bool { @pages.get(month) is some(:final(_)) }
 
 pub fn Ledger.add_expense(edit self, expense: Expense) {
+  claim succeeds == (old self).accepts(expense.date, expense.amount)
   claim if fails { identical(self, old self) }
 
+  // It's recorded once, in the month of its date, and nothing else is.
+  claim every each: YearMonth {
+    added = if succeeds and each == expense.date.year_month() { [expense] } else { [] }
+    @expenses_in(each) == (old self).expenses_in(each) + added
+      and @settle_ups_in(each) == (old self).settle_ups_in(each)
+  }
+
   month = expense.date.year_month()
-  @admit(month, expense.amount)
+  @turnover = @turnover_with(month, expense.amount)
   open_entries(edit @pages, month).expenses.push(expense)
 }
 
 pub fn Ledger.add_settle_up(edit self, settle_up: SettleUp) {
+  claim succeeds == (old self).accepts(settle_up.date, settle_up.amount)
   claim if fails { identical(self, old self) }
 
+  // It's recorded once, in the month of its date, and nothing else is.
+  claim every each: YearMonth {
+    added = if succeeds and each == settle_up.date.year_month() { [settle_up] } else { [] }
+    @settle_ups_in(each) == (old self).settle_ups_in(each) + added
+      and @expenses_in(each) == (old self).expenses_in(each)
+  }
+
   month = settle_up.date.year_month()
-  @admit(month, settle_up.amount)
+  @turnover = @turnover_with(month, settle_up.amount)
   open_entries(edit @pages, month).settle_ups.push(settle_up)
 }
 
-fn Ledger.admit(edit self, month: YearMonth, amount: Amount) {
+// What the turnover would be with one more entry. Fails if that entry has to be refused.
+fn Ledger.turnover_with(self, month: YearMonth, amount: Amount) -> Money {
   if @is_final(month) { fail Refusal.month_is_final(month) }
-  @turnover = @turnover.checked_add(amount) else fail Refusal.total_too_large
+  @turnover.checked_add(amount) else fail Refusal.total_too_large
 }
 
 fn open_entries(edit pages: Map<YearMonth, Page>, month: YearMonth) -> edit Entries {
@@ -110,7 +182,17 @@ pub fn Ledger.mark_final(edit self, month: YearMonth, partner: Partner) {
   }
 
   claim if succeeds and not @is_final(month) { @marked_by(month) == partner }
-  claim if succeeds and is_second_mark { @month(month).lines == (old self).month(month).lines }
+  claim if succeeds and is_second_mark {
+    @month(month).lines == (old self).month(month).lines
+      and @month(month).settle_ups == (old self).month(month).settle_ups
+  }
+
+  // No entry comes or goes, and no other month is marked.
+  claim every each: YearMonth {
+    @expenses_in(each) == (old self).expenses_in(each)
+      and @settle_ups_in(each) == (old self).settle_ups_in(each)
+      and (each == month or @has_same_marks(old self, each))
+  }
 
   if @is_final(month) { return }
   if @marked_by(month) == partner.other() {
