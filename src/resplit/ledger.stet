@@ -57,6 +57,13 @@ fn Entries.split(self, month: YearMonth, terms: Terms) -> Month {
     every at, line in result.lines { line.expense == @expenses[at] }
   }
 
+  claim succeeds == every expense in @expenses { terms.shares_due(month, expense) is not none }
+  claim if succeeds {
+    result.month == month
+      and not result.is_final
+      and every line in result.lines { line.shares == terms.shares_due(month, line.expense) }
+  }
+
   month_terms = terms.in_month(month)
   lines = @expenses.map(expense => month_terms.split(expense))
   Month { month, lines, settle_ups: @settle_ups }
@@ -176,6 +183,7 @@ pub fn Ledger.apply(edit self, change: Change) { @terms.apply(change) }
 pub fn Ledger.mark_final(edit self, month: YearMonth, partner: Partner) {
   spec is_second_mark = (old self).marked_by(month) == partner.other()
 
+  claim fails == (is_second_mark and not (old self).can_split(month))
   claim if fails { identical(self, old self) }
   claim if succeeds {
     @is_final(month) == (is_second_mark or (old self).is_final(month))
@@ -202,9 +210,32 @@ pub fn Ledger.mark_final(edit self, month: YearMonth, partner: Partner) {
   }
 }
 
+// Whether every income that `month` needs is known.
+pub spec fn Ledger.can_split(self, month: YearMonth) -> Bool {
+  @is_final(month)
+    or every expense in @expenses_in(month) { @terms.shares_due(month, expense) is not none }
+}
+
+// Whether `split` has just its month's entries, with the shares that they have now.
+pub spec fn Ledger.matches_month(self, split: Month) -> Bool {
+  month = split.month
+  has_right_shares = if @final_month(month) is some(kept) {
+    split == kept
+  } else {
+    every line in split.lines { line.shares == @terms.shares_due(month, line.expense) }
+  }
+
+  has_right_shares
+    and split.lines.map(line => line.expense) == @expenses_in(month)
+    and split.settle_ups == @settle_ups_in(month)
+    and split.is_final == @is_final(month)
+}
+
 // Fails with NoIncome if one of the month's expenses follows an income that isn't known.
 pub fn Ledger.month(self, month: YearMonth) -> Month {
   claim if @final_month(month) is some(kept) { succeeds and result == kept }
+  claim succeeds == @can_split(month)
+  claim if succeeds { result.month == month and @matches_month(result) }
 
   match @pages.get(month) {
     some(:final(kept)) => kept
@@ -213,7 +244,25 @@ pub fn Ledger.month(self, month: YearMonth) -> Month {
   }
 }
 
+// The months that have an entry or a mark, earliest first.
+pub spec fn Ledger.months(self) -> [YearMonth] {
+  claim every at in 1..result.size { result[at - 1] < result[at] }
+  claim every month: YearMonth {
+    result.has(month) or (@expenses_in(month).is_empty() and @settle_ups_in(month).is_empty())
+  }
+
+  @pages.keys().sorted()
+}
+
+pub spec fn Ledger.matches(self, stated: Statement) -> Bool {
+  stated.months.map(split => split.month) == @months()
+    and every split in stated.months { @matches_month(split) }
+}
+
 pub fn Ledger.statement(self) -> Statement {
+  claim succeeds == every month in @months() { @can_split(month) }
+  claim if succeeds { @matches(result) }
+
   // No month is left out or counted twice.
   claim if succeeds { result.months.size == @pages.size }
   claim if succeeds {
