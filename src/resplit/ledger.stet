@@ -1,7 +1,7 @@
 // A couple's records. This is where a user of the library starts.
 import time { Date, YearMonth }
 import ./budget { Budget }
-import ./expenses { Expense }
+import ./expenses { Category, Expense }
 import ./shares { Amount, Money, Partner, Shares }
 import ./statement { Month, SettleUp, Statement }
 import ./terms { Change, Terms }
@@ -175,8 +175,27 @@ fn open_entries(edit pages: Map<YearMonth, Page>, month: YearMonth) -> edit Entr
   }
 }
 
+// Whether this is the `earlier` ledger, with just `changes` applied to it in order.
+pub spec fn Ledger.follows_from(self, earlier: Ledger, changes: [Change]) -> Bool {
+  identical(@pages, earlier.pages) and @terms.follows_from(earlier.terms, changes)
+}
+
+pub spec fn Ledger.current_terms(self) -> Terms { @terms }
+
 // Records an agreement or an income. It applies to past months too, unless they're final.
-pub fn Ledger.apply(edit self, change: Change) { @terms.apply(change) }
+pub fn Ledger.apply(edit self, change: Change) {
+  claim @follows_from(old self, [change])
+
+  // It leaves alone the months and categories that it doesn't cover.
+  claim every month: YearMonth {
+    every category: Category {
+      (old @terms).is_affected(change, month, category)
+        or @terms.ratio_due(month, category) == (old @terms).ratio_due(month, category)
+    }
+  }
+
+  @terms.apply(change)
+}
 
 // Once both partners have marked a month, it's fixed as it stands at the second mark. That mark
 // fails with NoIncome if the month can't be split yet.

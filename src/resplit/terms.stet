@@ -116,7 +116,7 @@ pub fn Terms.apply(edit self, change: Change) {
 }
 
 // Where agreements overlap, the one that was made last wins.
-fn Terms.rule(self, month: YearMonth, category: Category) -> Rule {
+internal fn Terms.rule(self, month: YearMonth, category: Category) -> Rule {
   @agreements.last_where(agreement => agreement.covers(month, category))?.rule else :evenly
 }
 
