@@ -28,6 +28,31 @@ pub spec fn repays_all_it_can(step: Step, debtor: Partner, limit: Amount) -> Boo
   step.extra == limit or step.temporary.of(debtor.other()) == 0 or step.still_owed == 0
 }
 
+// Whether `months` follow one another from `start`, and each of them can be forecast.
+pub spec fn is_open_run(
+  months: [YearMonth],
+  start: YearMonth,
+  ledger: Ledger,
+  budget: Budget,
+) -> Bool {
+  every at, month in months {
+    start.months_until(month) == at and ledger.can_forecast(month, budget)
+  }
+}
+
+// The most cents that any split within the limit could repay in `months`.
+pub spec fn room_in(
+  months: [YearMonth],
+  ledger: Ledger,
+  debtor: Partner,
+  limit: Amount,
+  budget: Budget,
+) -> Int {
+  months.sum(
+    month => min(limit.units, ledger.expected_share(debtor.other(), month, budget, debtor))
+  )
+}
+
 fn next_step(month: YearMonth, usual: Shares, debt: Debt, limit: Amount) -> Step {
   others_share = usual.of(debt.debtor.other())
   extra = min(min(limit, debt.amount), others_share)
@@ -48,11 +73,36 @@ pub fn plan(
     every step in result { step.extra <= limit and moves_extra(step, debt.debtor) }
   }
 
+  // The usual shares, which the limit is measured from, are the ledger's own forecast.
+  claim if succeeds {
+    every step in result {
+      step.usual == ledger.forecast(step.month, budget, debt.debtor)
+    }
+  }
+
+  // Whatever a step says is usual or extra, the debtor is never overcharged, the other partner
+  // never pays more than the terms ask, and no final month is touched.
+  claim if succeeds {
+    every step in result {
+      own = ledger.expected_share(debt.debtor, step.month, budget, debt.debtor)
+      others = ledger.expected_share(debt.debtor.other(), step.month, budget, debt.debtor)
+      step.temporary.of(debt.debtor).units <= own + limit.units
+        and step.temporary.of(debt.debtor.other()).units <= others
+        and not ledger.is_final(step.month)
+    }
+  }
+
   // It repays exactly the debt, and something is still owed at the start of each of its months.
   claim if succeeds { result.sum(step => step.extra.units) == debt.amount.units }
   claim if succeeds {
     every at in 0..result.size {
       result[..at].sum(step => step.extra.units) < debt.amount.units
+    }
+  }
+
+  claim if succeeds {
+    every at, step in result {
+      step.still_owed.units == debt.amount.units - result[..at + 1].sum(done => done.extra.units)
     }
   }
 
@@ -64,8 +114,40 @@ pub fn plan(
     every at, step in result { start.months_until(step.month) == at }
   }
 
+  // If some run of months has room for the debt, there's a plan, and it takes no longer.
+  claim every months: List<YearMonth> {
+    if is_open_run(months, start, ledger, budget)
+        and room_in(months, ledger, debt.debtor, limit, budget) >= debt.amount.units {
+      succeeds and result.size <= months.size
+    }
+  }
+
+  claim terminates
+
   var steps = List<Step>(), owed: Amount = debt.amount
   while owed > 0 {
+    decreases 10_000 * 12 - steps.size  // The calendar has this many months.
+    invariant owed.units == debt.amount.units - steps.sum(done => done.extra.units)
+    invariant every at, each in steps {
+      each.still_owed.units == debt.amount.units - steps[..at + 1].sum(done => done.extra.units)
+    }
+
+    invariant every months: List<YearMonth> {
+      if is_open_run(months, start, ledger, budget)
+          and room_in(months, ledger, debt.debtor, limit, budget) >= debt.amount.units {
+        steps.size <= months.size
+          and (owed == 0
+            or (steps.size < months.size
+              and room_in(months[steps.size..], ledger, debt.debtor, limit, budget) >= owed.units))
+      }
+    }
+
+    prove every months: List<YearMonth> {
+      if is_open_run(months, start, ledger, budget) and steps.size < months.size {
+        start.plus_months(steps.size) == months[steps.size]
+      }
+    }
+
     month = start.plus_months(steps.size) else fail NeverClears {}
     usual = ledger.forecast(month, budget, debt.debtor)
     step = next_step(month, usual, Debt { debtor: debt.debtor, amount: owed }, limit)

@@ -297,9 +297,41 @@ pub fn Ledger.statement(self) -> Statement {
   Statement { months: @pages.keys().sorted().map(month => @month(month)) }
 }
 
+// The cents of `budget` that the terms would give `partner`, if `payer` spent it in `month`.
+pub spec fn Ledger.expected_share(
+  self,
+  partner: Partner,
+  month: YearMonth,
+  budget: Budget,
+  payer: Partner,
+) -> Int {
+  budget.entry_list().sum(entry => {
+    if @terms.ratio_due(month, entry.key) is some(ratio) {
+      ratio.divide(entry.value, payer).of(partner).units
+    } else {
+      0
+    }
+  })
+}
+
+pub spec fn Ledger.can_forecast(self, month: YearMonth, budget: Budget) -> Bool {
+  not @is_final(month)
+    and budget.entry_list().sum(entry => entry.value.units) <= Int.max_value()
+    and every category, _ in budget { @terms.ratio_due(month, category) is not none }
+}
+
 // How the terms would split `budget`, if `payer` spent it in `month`. Nothing is recorded.
 pub fn Ledger.forecast(self, month: YearMonth, budget: Budget, payer: Partner) -> Shares {
   claim if @is_final(month) { fails }
+  claim succeeds == @can_forecast(month, budget)
+  claim if succeeds {
+    result.first.units == @expected_share(:first, month, budget, payer)
+      and result.second.units == @expected_share(:second, month, budget, payer)
+  }
+
+  claim if succeeds {
+    result.first.units + result.second.units == budget.entry_list().sum(entry => entry.value.units)
+  }
 
   if @is_final(month) { fail Refusal.month_is_final(month) }
   month_terms = @terms.in_month(month)
