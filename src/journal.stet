@@ -8,6 +8,11 @@ import ./resplit/terms { Change }
 pub data Journal { names: Names, ledger: Ledger, proposed: List<Change>? = none }
 
 pub fn parse(text: Str) -> Journal {
+  // A line that can't be read or recorded is never skipped.
+  claim if succeeds {
+    entries.read_entry never failed and Journal.record never failed
+  }
+
   var started: Journal? = none
   for index, line in text.trim_prefix("\u{feff}").lines() {
     words = entries.words_of(line)

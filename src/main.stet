@@ -38,6 +38,27 @@ fn answer(text: Str, options: Options) -> Text {
 }
 
 fn describe(book: Journal, options: Options) -> Text {
+  // Every figure comes from one preview of the whole journal.
+  claim Preview.new.calls.size <= 1
+  claim before Preview.new(given, changes) {
+    identical(given, book.ledger) and changes == (book.proposed else [])
+  }
+
+  // A plan is for the debt after the resplit, under the new terms and the limit that was asked for.
+  claim before catch_up.plan(given, owed, most, first_month, _) {
+    options.limit == most
+      and (options.from is none or options.from == first_month)
+      and any Preview.new returned shown {
+        identical(given, shown.changed) and shown.after.debt() == owed
+      }
+  }
+
+  claim before report.plan(printed, debtor, _) {
+    any catch_up.plan(_, owed, _, _, _) returned planned {
+      printed == planned and debtor == owed.debtor
+    }
+  }
+
   preview = Preview(book.ledger, book.proposed else [])
   var sections = List<Text>()
   if options.expenses {
