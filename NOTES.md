@@ -5,6 +5,7 @@
 - **Is a dated income a payslip or a rate?** It's taken to be a monthly rate, which holds from its date until that partner's next one.
 - **Does marking a month final forgive what's owed for it?** It's taken not to. The month's shares are fixed, and what's unpaid stays in the balance.
 - **Does a new rule change who owns the car?** It's taken to, if it covers the car's category and month: whoever bears more of the cost gets that much more stake. To keep the stakes, leave the category out.
+- **Who is expected to pay the bills during a plan?** It matters only for an odd cent, which the payer bears. A plan supposes that it's the partner who is owed, so that the debtor is never asked for too much. If the debtor pays them, the temporary split can leave a cent a month in each category still owed. Paying each extra on top of the month's real share is always exact.
 
 ## Rules that must always hold
 1. Our two shares of an expense add up to it exactly, in cents, and neither is negative.

@@ -25,9 +25,9 @@ After a table of the months, that prints:
 
     Catch-up plan: Ann pays extra for 11 months
     Month    Expected       Ann     Ben  Split  Usual split   Extra  Still owed
-    2026-01  2,545.83  1,961.61  584.22  77:23        61:39  400.00    3,747.20
+    2026-01  2,545.83  1,961.60  584.23  77:23        61:39  400.00    3,747.20
     ...
-    2026-11  2,545.83  1,708.81  837.02  67:33        61:39  147.20        0.00
+    2026-11  2,545.83  1,708.80  837.03  67:33        61:39  147.20        0.00
 
 `--limit` asks for the plan, and is the most that whoever owes will pay in a month beyond their usual share. `--from 2026-03` chooses its first month, and `--expenses` lists each expense's shares. The command changes no file. It exits with 1 for a mistake in the journal or a plan that can't work, 2 for a bad option or an unreadable file, and 3 if output was lost.
 

@@ -1,7 +1,7 @@
 // A temporary split, in which the debtor takes on part of the other's share until they're even.
 import time { YearMonth }
 import ./budget { Budget }
-import ./ledger { Ledger }
+import ./ledger { Ledger, paying_never_lowers_forecast }
 import ./shares { Amount, Partner, Shares }
 import ./statement { Debt }
 
@@ -49,7 +49,7 @@ pub spec fn room_in(
   budget: Budget,
 ) -> Int {
   months.sum(
-    month => min(limit.units, ledger.expected_share(debtor.other(), month, budget, debtor))
+    month => min(limit.units, ledger.expected_share(debtor.other(), month, budget, debtor.other()))
   )
 }
 
@@ -76,20 +76,22 @@ pub fn plan(
   // The usual shares, which the limit is measured from, are the ledger's own forecast.
   claim if succeeds {
     every step in result {
-      step.usual == ledger.forecast(step.month, budget, debt.debtor)
+      step.usual == ledger.forecast(step.month, budget, debt.debtor.other())
     }
   }
 
-  // Whatever a step says is usual or extra, the debtor is never overcharged, the other partner
-  // never pays more than the terms ask, and no final month is touched.
+  // Whoever pays the bills, the debtor isn't asked for more than the limit beyond their real share.
   claim if succeeds {
     every step in result {
-      own = ledger.expected_share(debt.debtor, step.month, budget, debt.debtor)
-      others = ledger.expected_share(debt.debtor.other(), step.month, budget, debt.debtor)
-      step.temporary.of(debt.debtor).units <= own + limit.units
-        and step.temporary.of(debt.debtor.other()).units <= others
-        and not ledger.is_final(step.month)
+      every payer: Partner {
+        own = ledger.expected_share(debt.debtor, step.month, budget, payer)
+        step.temporary.of(debt.debtor).units <= own + limit.units
+      }
     }
+  }
+
+  claim if succeeds {
+    every step in result { not ledger.is_final(step.month) }
   }
 
   // It repays exactly the debt, and something is still owed at the start of each of its months.
@@ -149,7 +151,10 @@ pub fn plan(
     }
 
     month = start.plus_months(steps.size) else fail NeverClears {}
-    usual = ledger.forecast(month, budget, debt.debtor)
+
+    // The payer bears an odd cent. Giving it to the debtor could take them over their limit.
+    usual = ledger.forecast(month, budget, debt.debtor.other())
+    proof paying_never_lowers_forecast(ledger, debt.debtor, month, budget)
     step = next_step(month, usual, Debt { debtor: debt.debtor, amount: owed }, limit)
     owed = step.still_owed
     steps.push(step)

@@ -1,5 +1,5 @@
 import ./budget { typical_month }
-import ./samples { by_income, earns, even_year, month_of, spent }
+import ./samples { by_income, day, earns, even_year, month_of, spent }
 import ./statement { SettleUp }
 
 // The first partner owes 2,400, and their usual shares of the rent are 1,200 and 800.
@@ -61,6 +61,45 @@ test "a couple who follow the plan end up even" (limit: Limit) {
     date = step.month.last_day()
     ledger.add_settle_up(SettleUp { date, payer: :second, amount: step.temporary.second })
     expect ledger.statement().owed_by(:first).total() == step.still_owed
+  }
+
+  expect ledger.statement().debt() is none
+}
+
+test "an odd cent never takes the debtor over the limit, or past the debt" {
+  (debtor, payer) = (each(Partner.all), each(Partner.all))
+  var ledger = Ledger()
+  ledger.add_expense(spent("2025-12-01", debtor.other(), 1000.01, "rent"))
+  ledger.add_settle_up(SettleUp { date: day("2025-12-31"), payer: debtor, amount: 400 })
+  steps = plan_for(ledger, 50)
+  expect extras(steps) == "50.00 50.00"
+  for step in steps {
+    ledger.add_expense(spent("{step.month}-01", payer, 1000.01, "rent"))
+    amount = step.temporary.of(payer.other())
+    ledger.add_settle_up(SettleUp { date: step.month.last_day(), payer: payer.other(), amount })
+  }
+
+  // A debtor who pays the rent bears its odd cent, which the forecast gave to the other partner.
+  left: Amount = if payer == debtor { 0.02 } else { 0 }
+  expect ledger.statement().owed_by(debtor).total() == left
+}
+
+type Bill = Amount where it <= 5000
+
+test "paying each extra on top of the real share clears the debt, whatever is spent" (
+  limit: Limit,
+  bills: List<(Partner, Bill)>,
+) {
+  var ledger = resplit_year()
+  steps = plan_for(ledger, limit)
+  for at, (payer, amount) in bills {
+    ledger.add_expense(spent("{steps[at % steps.size].month}-01", payer, amount, "food"))
+  }
+
+  for step in steps {
+    due = ledger.month(step.month).owed_by(:first).total() + step.extra
+    payer: Partner = if due > 0 { :first } else { :second }
+    ledger.add_settle_up(SettleUp { date: step.month.last_day(), payer, amount: due.abs() })
   }
 
   expect ledger.statement().debt() is none

@@ -62,3 +62,8 @@ pub fn Ratio.divide(self, amount: Amount, payer: Partner) -> Shares {
   own = Money.units(Int((exact + whole / 2) / whole))
   Shares(payer, own, amount - own)
 }
+
+pub proof fn paying_never_lowers_share(ratio: Ratio, amount: Amount, partner: Partner) {
+  claim ratio.divide(amount, partner.other()).of(partner)
+    <= ratio.divide(amount, partner).of(partner)
+}
