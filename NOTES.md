@@ -27,6 +27,7 @@
 - The giver bears a gift toward a lasting purchase, and the other partner owns that stake.
 - Stakes are counted at cost. There's no depreciation or resale.
 - Names of partners, categories and assets are compared without regard to case.
+- A journal's lines may end with LF, CR LF or CR.
 - There's one currency, and amounts can't be negative, so enter a partly refunded expense at what it finally cost. A ledger refuses an entry that would take its total past 2^63 - 1 cents.
 - A plan expects the monthly average of each category, rounded down, over the twelve months that end with the latest everyday expense, or over all of them if there are fewer. Gifts and lasting purchases are left out.
 - A plan starts by default in the month after the last that has an expense, a settle-up or a mark. It can't include a final month.

@@ -13,8 +13,10 @@ pub fn parse(text: Str) -> Journal {
     entries.read_entry never failed and Journal.record never failed
   }
 
+  // A lone CR ends a line too, or the entry after it would be taken for part of a note.
+  plain = text.trim_prefix("\u{feff}").replace("\r\n", "\n").replace("\r", "\n")
   var started: Journal? = none
-  for index, line in text.trim_prefix("\u{feff}").lines() {
+  for index, line in plain.lines() {
     words = entries.words_of(line)
     if words.is_empty() { continue }
     add_line(edit started, words) catch e { reject("line {index + 1}: {e.message}") }

@@ -21,6 +21,13 @@ test "a file from Windows is read" {
   expect parse("\u{feff}" + history.replace("\n", "\r\n")).names.second == "Ben"
 }
 
+test "no entry is lost, however the line before it ends" {
+  end = each("\n", "\r\n", "\r")
+  text = "{history}spend 2025-01-02 Ann 10 tea{end}# paid back{end}settle 2025-01-03 Ben 5{end}"
+  expect parse(text).ledger.statement().debt()?.amount == 50
+  expect mistake_in("{text}resplit now") == "line 8: expected nothing after resplit"
+}
+
 test "a refused entry is reported with its line" {
   expect mistake_in("") == "the journal is empty"
   expect mistake_in("\nresplit") == "line 2: a journal begins with: partners NAME NAME"
