@@ -10,13 +10,13 @@ import ./statement { SettleUp }
 import ./terms { Agreement, Rule, Scope }
 
 // There are few months and categories, so that events often meet.
-type MonthNumber = Int where 1 <= it <= 3
-type DayNumber = Int where 1 <= it <= 28
-type Cents = Int where 0 <= it <= 10_000_000
-type Topic = rent | food
-type Deal = halves | incomes | one_to_two
+pub type MonthNumber = Int where 1 <= it <= 3
+pub type DayNumber = Int where 1 <= it <= 28
+pub type Cents = Int where 0 <= it <= 10_000_000
+pub type Topic = rent | food
+pub type Deal = halves | incomes | one_to_two
 
-data Cost {
+pub data Cost {
   month: MonthNumber,
   payer: Partner,
   cents: Cents,
@@ -25,7 +25,7 @@ data Cost {
   is_gift: Bool,
 }
 
-type Event =
+pub type Event =
   | spend(Cost)
   | settle(MonthNumber, Partner, Cents)
   | earn(MonthNumber, DayNumber, Partner, Cents)
@@ -83,9 +83,9 @@ fn model_share(events: [Event], cost: Cost) -> Int {
   (2 * cost.cents * own + first + second) / (2 * (first + second))
 }
 
-data Outcome { first_owes: Int = 0, first_stake: Int = 0, car_cost: Int = 0 }
+pub data Outcome { first_owes: Int = 0, first_stake: Int = 0, car_cost: Int = 0 }
 
-fn model_outcome(all_events: [Event]) -> Outcome {
+pub fn model_outcome(all_events: [Event]) -> Outcome {
   var outcome = Outcome {}
   for month in 1..=3 {
     events = until_final(all_events, month)

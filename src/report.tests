@@ -1,0 +1,142 @@
+// Follows generated histories from a journal's text to the printed figures.
+import ./journal
+import ./resplit/model { Event, model_outcome }
+
+fn summary_of(text: Str) -> Text {
+  book = journal.parse("partners Ann Ben\n{text}")
+  summary(Preview(book.ledger, book.proposed else []), book.names)
+}
+
+fn written(cents: Int) -> Text { "{cents / 100}.{(cents % 100).zero_pad(2)}" }
+
+fn name(partner: Partner) -> Str {
+  if partner is :first { "Ann" } else { "Ben" }
+}
+
+fn line_for(event: Event) -> Text {
+  match event {
+    :spend(cost) => {
+      gift = if cost.is_gift { "gift " } else { "" }
+      rest = "2025-0{cost.month}-01 {name(cost.payer)} {written(cost.cents)} {cost.topic.name}"
+      if cost.is_car { "{gift}buy {rest} car" } else { "{gift}spend {rest}" }
+    }
+    :settle(month, payer, cents) => "settle 2025-0{month}-01 {name(payer)} {written(cents)}"
+    :earn(month, day, earner, cents) =>
+      "income 2025-0{month}-{day.zero_pad(2)} {name(earner)} {written(cents)}"
+    :agree(deal, from, length, only) => {
+      through = if length is some(count) { "..2025-0{from + count - 1}" } else { "" }
+      rule = match deal {
+        :halves => "evenly"
+        :incomes => "by-income"
+        :one_to_two => "1:2"
+      }
+
+      "agree 2025-0{from}{through} {rule} {only?.name else ""}"
+    }
+    :mark(month, partner) => "final 2025-0{month} {name(partner)}"
+  }
+}
+
+// The figures of the row that has this label, in cents. Two spaces end a label.
+fn figures(report: Str, label: Str) -> List<Int> {
+  row = report.lines().first_where(line => line.starts_with("{label}  ")) else return []
+  row.trim_prefix(label).words().map(word => {
+    if word == "-" { return 0 }
+    word.replace(",", "").replace(".", "").to_int() else panic("that isn't a figure")
+  })
+}
+
+fn is_too_late(past: [Event], event: Event) -> Bool {
+  month = match event {
+    :spend(cost) => cost.month
+    :settle(when, _, _) => when
+    else => return false
+  }
+
+  past.has(:mark(month, :first)) and past.has(:mark(month, :second))
+}
+
+test "the printed balance and stakes agree with the model" (
+  history: List<Event>,
+  later: List<Event>,
+) {
+  var past: List<Event> = [:earn(1, 1, :first, 300), :earn(1, 1, :second, 100)]
+  for event in history {
+    if is_too_late(past, event) {
+      expect summary_of((past + [event]).map(line_for).join("\n")) fails entries.Mistake { .. }
+    } else {
+      past.push(event)
+    }
+  }
+
+  proposed = later.filter(event => event is :earn(_, _, _, _) | :agree(_, _, _, _))
+  report = summary_of((past.map(line_for) + ["resplit"] + proposed.map(line_for)).join("\n"))
+  (before, after) = (model_outcome(past), model_outcome(past + proposed))
+
+  (debtor, creditor, sign) = if after.first_owes < 0 {
+    ("Ben", "Ann", -1)
+  } else {
+    ("Ann", "Ben", 1)
+  }
+
+  (owed, owes) = (sign * before.first_owes, sign * after.first_owes)
+  expect report.contains("What {debtor} owes {creditor}\n")
+  expect figures(report, "Balance") == [owed, owes, owes - owed]
+
+  last_line = if owes == 0 {
+    "Ann and Ben are even"
+  } else {
+    "{debtor} owes {creditor} {written(owes)}"
+  }
+
+  expect report.replace(",", "").ends_with("\n{last_line}.\n")
+
+  if past.any(event => event is :spend(cost) and cost.is_car) {
+    (total, stake) = (after.car_cost, after.first_stake)
+    expect figures(report, "car") == [total, stake, total - stake, stake - before.first_stake]
+  }
+}
+
+test "each asset is compared with its own earlier stakes" {
+  report = summary_of("""
+    buy 2025-02-01 Ann 100 transport car
+    buy 2025-01-01 Ben 10 home sofa
+    gift buy 2025-03-01 Ben 20 transport CAR
+    resplit
+    agree 2025-01 9:1 home
+    agree 2025-01 0:1 transport
+    """)
+  expect figures(report, "sofa") == [1000, 900, 100, 400]
+  expect figures(report, "car") == [12_000, 2000, 10_000, -5000]
+}
+
+type Payment = consumed | lasting | gift | settled
+
+test "nothing overflows when the entries add up to the most that's allowed" (
+  payments: List<(Payment, Partner, Bool)>,
+  last: (Payment, Partner, Bool),
+  is_flipped: Bool,
+) {
+  var text = "", left = Int.max_value()
+  for at, (payment, payer, is_january) in payments + [last] {
+    cents = if at == payments.size { left } else { left / 2 }
+    left -= cents
+    paid = "2025-0{if is_january { 1 } else { 2 }}-01 {name(payer)} {written(cents)}"
+    text.add(match payment {
+      :consumed => "spend {paid} rent\n"
+      :lasting => "buy {paid} transport car\n"
+      :gift => "gift buy {paid} transport car\n"
+      :settled => "settle {paid}\n"
+    })
+  }
+
+  (was, now) = if is_flipped { ("0:1", "1:0") } else { ("1:0", "0:1") }
+  report = summary_of("{text}agree 2025-01 {was}\nresplit\nagree 2025-01 {now}")
+  parts = ["Money consumed", "Stakes", "Settle-ups"].map(label => figures(report, label))
+  expect figures(report, "Balance") == [0, 1, 2].map(column => parts.sum(row => row[column]))
+}
+
+test "a journal can't send control characters to the terminal" {
+  report = summary_of("buy 2025-01-01 Ann 1 home \u{1b}[2J\nresplit\nagree 2025-01 1:2 \u{1b}[2J")
+  expect not report.contains("\u{1b}")
+}
