@@ -123,3 +123,28 @@ test "a plan that can't work is refused" with scenarios {
     expect resplit(agreement, "--from 2026-01").exit_code == 2
   })
 }
+
+test "the second partner's plan is printed in the same columns" with scenarios {
+  expected = """
+    Catch-up plan: Ben pays extra for 2 months
+    Month    Expected     Ann       Ben  Split  Usual split   Extra  Still owed
+    2025-03  2,000.00  200.00  1,800.00  10:90        25:75  300.00      200.00
+    2025-04  2,000.00  300.00  1,700.00  15:85        25:75  200.00        0.00
+
+    """
+  with_tool(() => {
+    expect resplit("agree 2025-01 1:3 rent", "--limit 300").stdout.ends_with(expected)
+  })
+}
+
+test "the ends of the calendar and of the amounts are refused in words" with scenarios {
+  journal_of_one = "partners A B\nspend 9999-12-31 A 92233720368547758.07 tea\n"
+  with_tool(() => {
+    too_late = run_command("- --limit 5", input: journal_of_one)
+    expect too_late.exit_code == 1 and too_late.stderr.contains("no temporary split")
+    expect run_command("-", input: "{journal_of_one}settle 2025-01-01 B 0.01") == CommandResult {
+      exit_code: 1,
+      stderr: "resplit: line 3: the amounts add up to more than 92233720368547758.07\n",
+    }
+  })
+}

@@ -24,3 +24,11 @@ grep -qx 'Ann owes Ben 36,000.00.' out
 grep -qx 'Catch-up plan: Ann pays extra for 52 months' out
 tail -n 1 out | grep -Eq '^2024-04 .* 300\.00 +0\.00$'
 test "$(grep -c ' final$' out)" = 480
+
+# A report that couldn't be written isn't taken for a success.
+if [ -c /dev/full ]; then
+  status=0
+  "$PROGRAM" journal > /dev/full 2> errors || status=$?
+  test "$status" = 3
+  grep -q 'the output is incomplete' errors
+fi
