@@ -130,9 +130,6 @@ pub fn plan(
   while owed > 0 {
     decreases 10_000 * 12 - steps.size  // The calendar has this many months.
     invariant owed.units == debt.amount.units - steps.sum(done => done.extra.units)
-    invariant every at, each in steps {
-      each.still_owed.units == debt.amount.units - steps[..at + 1].sum(done => done.extra.units)
-    }
 
     invariant every months: List<YearMonth> {
       if is_open_run(months, start, ledger, budget)

@@ -322,17 +322,6 @@ pub proof fn paying_never_lowers_forecast(
 ) {
   claim book.expected_share(partner, month, budget, partner.other())
     <= book.expected_share(partner, month, budget, partner)
-
-  prove every entry in budget.entry_list() {
-    if book.terms.ratio_due(month, entry.key) is some(ratio) {
-      ratio.divide(entry.value, partner.other()).of(partner)
-        <= ratio.divide(entry.value, partner).of(partner)
-    }
-  } by {
-    if book.terms.ratio_due(month, entry.key) is some(due) {
-      shares.paying_never_lowers_share(due, entry.value, partner)
-    }
-  }
 }
 
 pub spec fn Ledger.can_forecast(self, month: YearMonth, budget: Budget) -> Bool {

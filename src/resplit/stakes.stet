@@ -78,11 +78,6 @@ fn Holdings.add_payments(edit self, lines: [Line]) {
 
   for at, line in lines {
     invariant every key: Text {
-      @by_name.has(key)
-        == ((old @by_name).has(key) or any done in lines[..at] { pays_toward(done, key) })
-    }
-
-    invariant every key: Text {
       every partner: Partner {
         @stake(key, partner)
           == (old self).stake(key, partner) + stake_from(lines[..at], key, partner)

@@ -106,9 +106,6 @@ pub proof fn balances_cancel(statement: Statement) {
   }
 
   prove statement.months.sum(month => shortfall(month, :first) + shortfall(month, :second)) == 0
-  prove statement.months.sum(month => shortfall(month, :first))
-      + statement.months.sum(month => shortfall(month, :second))
-    == 0
 }
 
 pub data Debt { debtor: Partner, amount: Amount } where amount > 0
