@@ -48,7 +48,7 @@ After a table of the months, that prints:
 
 Lines take effect in the order written. A month is fixed by the lines above its second `final`, so **add corrections at the end**: editing an earlier line describes a different past.
 
-To follow a plan, pay by its temporary split, and record who paid what as usual. The balance then falls by itself. Don't enter the temporary split as an agreement.
+To follow a plan, pay by its temporary split, and record who paid what as usual. The balance then falls by itself. Don't enter the temporary split as an agreement. The split is a forecast, so to end exactly even, pay each month's extra on top of your real share of that month.
 
 ## The library
 
@@ -65,16 +65,27 @@ It's in src/resplit, and does no input or output. [demo/library.stet](demo/libra
 
 ## What's proved, and what's tested
 
-Proved of the library, for every call that gives an answer:
-- The two shares of each expense add up to it exactly. Unless it's a gift, each is within half a cent of its part under the ratio that was chosen.
-- A gift is borne wholly by its giver, and adds nothing to what either owes.
-- A month becomes final at the second partner's mark, with the shares that it has then. Nothing that's entered later changes it, and every statement has it.
-- A statement's balance is a partner's shares, less what they paid and what they handed over on the whole. What one owes, the other is owed.
-- The two stakes in an asset add up to the payments that were gathered for it.
-- No month of a plan asks the debtor for more than the limit beyond their forecast share, and the other partner pays just that much less. The extras add up to exactly the debt that the plan was given, and it has no month after that's cleared.
+Proved of the library, for every call that doesn't panic:
+- **Entries.** An expense or a settle-up is recorded once, in the month of its date, and is never dropped or altered. It's refused only if that month is final or the ledger's total wouldn't fit, and then nothing changes.
+- **Shares.** The two shares of each expense add up to it exactly. Unless it's a gift, each is within half a cent of its part, and the payer bears the odd cent of a tie.
+- **Agreements and incomes.** In an open month, an expense follows the last agreement that covers its month and category, or else is split evenly. A month's earnings are the mean of its days' rates. An agreement leaves alone whatever it doesn't cover, and an income leaves alone earlier months and whatever isn't split by income.
+- **Gifts.** A gift is borne wholly by its giver, and adds nothing to what either owes.
+- **Final months.** A month becomes final at the second partner's mark, with the shares and settle-ups that it has then. Nothing that's entered later changes it.
+- **Statements.** A ledger's statement has each of its entries once, with the months in order. Only a missing income stops it.
+- **The balance** is a partner's shares, less what they paid and what they handed over on the whole. Consumption, stakes and settle-ups each count in their own part of it. What one owes, the other is owed.
+- **Stakes.** Everything that was bought is listed once. A partner's stake is their shares of the payments toward it, except that a gift counts wholly for its receiver. The two stakes add up to its cost.
+- **Previews.** `before` is the statement of the ledger, `changed` is that ledger with each change applied in order, and `after` is the statement of `changed`. Only shares differ between the two, and not those of a gift, of a final month, or of an expense that no change covers. A month's shift is the change in that partner's shares.
+- **The limit.** A plan's usual shares are the budget that it was given, split by the ledger's terms for each month. Whichever partner pays that budget, the debtor is never asked for more than the limit beyond their share of it. The other partner pays less than usual by just the extra.
+- **The end of a plan.** Its extras add up to exactly the debt that it was given, each month says rightly what's still owed, and none follows once that's cleared. It includes no final month. If the open months from its start have room for the debt, and their incomes are known, it's found and takes as few of them as it can.
+
+Proved of the command: a line that's refused is never skipped, and a plan is made for the debt after the resplit, under the new terms and the `--limit` and `--from` that were given.
+
+Where the proofs stop:
+- A plan is proved against its budget, with one bill for each category. Real spending and its rounding can differ from that (see NOTES.md).
+- They take dates, and which names count as the same, from Stet's libraries.
+- That no share is negative and no sum overflows is checked at run time, wherever the compiler hasn't ruled it out. A ledger's total is proved to fit, but a `Statement` that you build by hand has no such limit.
 
 Only tested:
-- Against an independent model, on generated histories: that every entry is recorded and a first mark is kept, which agreement and incomes give an expense its ratio, and gathering the payments for an asset.
-- By examples: dividing the balance into consumption, stakes and settle-ups; previews; the budget and its forecast; that a plan is found when there is one, and that following it leaves the couple even; reading the journal; and the report, also on sixty years of spending.
-
-That no share is negative and no sum overflows is checked at run time, wherever the compiler hasn't ruled it out.
+- Against independent models, on generated histories: the typical month's budget, and the whole way from a journal's text to the printed balance and stakes.
+- On generated inputs: that following a plan leaves the couple even, and that the summary doesn't overflow at the largest total.
+- By examples: mistakes in a journal, the note about an unused category, the budget and default start that the command gives a plan, the exit codes, and the rest of the report, also on sixty years of spending.

@@ -131,6 +131,7 @@ pub fn plan(
     decreases 10_000 * 12 - steps.size  // The calendar has this many months.
     invariant owed.units == debt.amount.units - steps.sum(done => done.extra.units)
 
+    // Any run that had room for the whole debt still has room for what's left.
     invariant every months: List<YearMonth> {
       if is_open_run(months, start, ledger, budget)
           and room_in(months, ledger, debt.debtor, limit, budget) >= debt.amount.units {

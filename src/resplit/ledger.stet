@@ -87,6 +87,7 @@ pub type Ledger {
         and (old self).settle_ups_in(month).is_prefix_of(@settle_ups_in(month))
     }
   }
+  // Only `apply` changes the terms, and only `mark_final` marks a month.
   claim every method except [apply] { identical(@terms, old @terms) }
   claim every method except [mark_final] {
     every month: YearMonth { @has_same_marks(old self, month) }
