@@ -148,3 +148,19 @@ test "the ends of the calendar and of the amounts are refused in words" with sce
     }
   })
 }
+
+test "a month isn't counted in both the balance and the plan" with scenarios {
+  // Either Ann has paid this month's extra already, or her share of its rent is in her debt.
+  recorded = each("settle 2025-03-31 Ann 300", "spend 2025-03-01 Ben 2000 rent")
+  input = two_months.replace("resplit", "agree 2025-01 by-income\n{recorded}")
+  with_tool(() => {
+    expect run_command("- --limit 300 --from 2025-03", input: input) == CommandResult {
+      exit_code: 1,
+      stderr: "resplit: there's no plan, since 2025-03 is already part of the balance: "
+        + "start after it\n",
+    }
+
+    expect run_command("- --limit 300", input: input).stdout
+      .contains("\n2025-04  2,000.00  1,500.00")
+  })
+}
