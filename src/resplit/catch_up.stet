@@ -3,7 +3,7 @@ import time { YearMonth }
 import ./budget { Budget }
 import ./ledger { Ledger, paying_never_lowers_forecast }
 import ./shares { Amount, Partner, Shares }
-import ./statement { Debt }
+import ./statement { Debt, shortfall }
 
 // One month of a plan. The debtor pays `extra` more than usual, and the other that much less.
 pub data Step {
@@ -26,6 +26,13 @@ pub spec fn moves_extra(step: Step, debtor: Partner) -> Bool {
 // Whether `step` couldn't repay a cent more.
 pub spec fn repays_all_it_can(step: Step, debtor: Partner, limit: Amount) -> Bool {
   step.extra == limit or step.temporary.of(debtor.other()) == 0 or step.still_owed == 0
+}
+
+// The cents that the ledger's entries for `month` add to what `partner` owes. It's none if they
+// can't be split.
+pub spec fn owed_for(ledger: Ledger, month: YearMonth, partner: Partner) -> Int? {
+  split = ledger.month(month) catch _ { return none }
+  shortfall(split, partner)
 }
 
 // Whether `months` follow one another from `start`, and each of them can be forecast.
@@ -92,6 +99,21 @@ pub fn plan(
 
   claim if succeeds {
     every step in result { not ledger.is_final(step.month) }
+  }
+
+  // What the debtor has already repaid in a month counts toward its limit.
+  claim if succeeds {
+    every step in result {
+      owed_for(ledger, step.month, debt.debtor) is some(recorded)
+        and step.extra.units - recorded <= limit.units
+    }
+  }
+
+  // Following it clears the debt. A split is for all of its month, so paying by it also settles
+  // whatever the ledger has as owed for that month.
+  claim if succeeds {
+    result.sum(step => step.extra.units + (owed_for(ledger, step.month, debt.debtor) else 0))
+      == debt.amount.units
   }
 
   // It repays exactly the debt, and something is still owed at the start of each of its months.
