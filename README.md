@@ -76,7 +76,7 @@ Proved of the library, for every call that doesn't panic:
 - **Stakes.** Everything that was bought is listed once. A partner's stake is their shares of the payments toward it, except that a gift counts wholly for its receiver. The two stakes add up to its cost.
 - **Previews.** `before` is the statement of the ledger, `changed` is that ledger with each change applied in order, and `after` is the statement of `changed`. Only shares differ between the two, and not those of a gift, of a final month, or of an expense that no change covers. A month's shift is the change in that partner's shares.
 - **The limit.** A plan's usual shares are the budget that it was given, split by the ledger's terms for each month. Whichever partner pays that budget, the debtor is never asked for more than the limit beyond their share of it. The other partner pays less than usual by just the extra.
-- **The end of a plan.** Its extras add up to exactly the debt that it was given, each month says rightly what's still owed, and none follows once that's cleared. It includes no final month. If the open months from its start have room for the debt, and their incomes are known, it's found and takes as few of them as it can.
+- **The end of a plan.** Its extras add up to exactly the debt that it was given, each month says rightly what's still owed, and none follows once that's cleared. It includes no final month, and what's already recorded in its months can't take it past the limit or the debt. It's found, and takes as few months as it can, if an unbroken run of months from its start has room for the debt, and each of them is open, has its incomes known and has nothing owed for it yet.
 
 Proved of the command: a line that's refused is never skipped, and a plan is made for the debt after the resplit, under the new terms and the `--limit` and `--from` that were given.
 

@@ -7,7 +7,7 @@ import ./entries
 import ./journal { Journal }
 import ./report
 import ./resplit/budget { typical_month }
-import ./resplit/catch_up { NeverClears }
+import ./resplit/catch_up { AlreadyCounted, NeverClears }
 import ./resplit/incomes { NoIncome }
 import ./resplit/ledger { Refusal }
 import ./resplit/preview { Preview }
@@ -31,6 +31,8 @@ fn answer(text: Str, options: Options) -> Text {
     entries.reject(match e {
       NoIncome(missing) => journal.explain_no_income(missing, book.names)
       Refusal(refusal) => "there's no plan, since {refusal}"
+      AlreadyCounted(counted) =>
+        "there's no plan, since {counted.month} is already part of the balance: start after it"
       NeverClears(_) => "no temporary split would clear the balance: the limit, or the other "
         + "partner's share of everyday spending, is too small"
     })

@@ -17,6 +17,9 @@ pub data Step {
 // The calendar would end first. Either the limit or the other partner's share is too small.
 pub data NeverClears {}
 
+// The entries for `month` have moved the balance, and a split of that month would count them again.
+pub data AlreadyCounted { month: YearMonth }
+
 // Whether `step` moves its extra from the other partner's share to `debtor`'s, and nothing else.
 pub spec fn moves_extra(step: Step, debtor: Partner) -> Bool {
   step.temporary.of(debtor) == step.usual.of(debtor) + step.extra
@@ -35,15 +38,18 @@ pub spec fn owed_for(ledger: Ledger, month: YearMonth, partner: Partner) -> Int?
   shortfall(split, partner)
 }
 
-// Whether `months` follow one another from `start`, and each of them can be forecast.
+// Whether `months` follow one another from `start`, and each can be forecast and has nothing owed.
 pub spec fn is_open_run(
   months: [YearMonth],
   start: YearMonth,
   ledger: Ledger,
+  debtor: Partner,
   budget: Budget,
 ) -> Bool {
   every at, month in months {
-    start.months_until(month) == at and ledger.can_forecast(month, budget)
+    start.months_until(month) == at
+      and ledger.can_forecast(month, budget)
+      and owed_for(ledger, month, debtor) == 0
   }
 }
 
@@ -140,7 +146,7 @@ pub fn plan(
 
   // If some run of months has room for the debt, there's a plan, and it takes no longer.
   claim every months: List<YearMonth> {
-    if is_open_run(months, start, ledger, budget)
+    if is_open_run(months, start, ledger, debt.debtor, budget)
         and room_in(months, ledger, debt.debtor, limit, budget) >= debt.amount.units {
       succeeds and result.size <= months.size
     }
@@ -152,10 +158,11 @@ pub fn plan(
   while owed > 0 {
     decreases 10_000 * 12 - steps.size  // The calendar has this many months.
     invariant owed.units == debt.amount.units - steps.sum(done => done.extra.units)
+    invariant every done in steps { owed_for(ledger, done.month, debt.debtor) == 0 }
 
     // Any run that had room for the whole debt still has room for what's left.
     invariant every months: List<YearMonth> {
-      if is_open_run(months, start, ledger, budget)
+      if is_open_run(months, start, ledger, debt.debtor, budget)
           and room_in(months, ledger, debt.debtor, limit, budget) >= debt.amount.units {
         steps.size <= months.size
           and (owed == 0
@@ -165,7 +172,7 @@ pub fn plan(
     }
 
     prove every months: List<YearMonth> {
-      if is_open_run(months, start, ledger, budget) and steps.size < months.size {
+      if is_open_run(months, start, ledger, debt.debtor, budget) and steps.size < months.size {
         start.plus_months(steps.size) == months[steps.size]
       }
     }
@@ -175,6 +182,8 @@ pub fn plan(
     // The payer bears an odd cent. Giving it to the debtor could take them over their limit.
     usual = ledger.forecast(month, budget, debt.debtor.other())
     proof paying_never_lowers_forecast(ledger, debt.debtor, month, budget)
+    if ledger.month(month).owed_by(debt.debtor).total() != 0 { fail AlreadyCounted { month } }
+
     step = next_step(month, usual, Debt { debtor: debt.debtor, amount: owed }, limit)
     owed = step.still_owed
     steps.push(step)

@@ -1,5 +1,5 @@
 import ./budget { typical_month }
-import ./samples { by_income, day, earns, even_year, month_of, spent }
+import ./samples { as_gift, by_income, day, earns, even_year, month_of, spent }
 import ./statement { SettleUp }
 
 // The first partner owes 2,400, and their usual shares of the rent are 1,200 and 800.
@@ -47,8 +47,22 @@ test "there's no plan if the debt would never be cleared" {
 
 test "a plan can't reach into a final month" {
   var ledger = resplit_year()
-  for partner in Partner.all { ledger.mark_final(month_of("2025-12"), partner) }
-  expect plan_for(ledger, 800, "2025-11") fails :month_is_final(_)
+  (start, final) = each(("2025-12", "2025-12"), ("2026-01", "2026-02"))
+  for partner in Partner.all { ledger.mark_final(month_of(final), partner) }
+  expect plan_for(ledger, 800, start) fails :month_is_final(_)
+}
+
+test "a plan can include a month that has entries, if they leave the balance alone" {
+  var ledger = resplit_year()
+  expect plan_for(ledger, 800, "2025-11") fails AlreadyCounted { .. }
+
+  ledger.add_expense(as_gift(spent("2026-01-09", :first, 50, "rent")))
+  ledger.add_expense(spent("2026-01-01", :second, 2000, "rent"))
+  ledger.add_settle_up(SettleUp { date: day("2026-01-02"), payer: :first, amount: 1200 })
+  expect extras(plan_for(ledger, 800)) == "800.00 800.00 800.00"
+
+  ledger.add_settle_up(SettleUp { date: day("2026-03-01"), payer: each(Partner.all), amount: 0.01 })
+  expect plan_for(ledger, 800) fails AlreadyCounted { month: YearMonth { year: 2026, month: 3 } }
 }
 
 type Limit = Amount where it >= 50
