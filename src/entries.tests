@@ -39,6 +39,13 @@ test "an amount is never rounded or guessed at" {
   expect mistake_in("spend 2025-01-02 Ben 1 800 rent").starts_with("800 can't be a category")
 }
 
+test "a letter or a space in an amount doesn't make it another amount" {
+  expect mistake_in("settle 2025-01-02 Ben {each("12e05", "1E2")}").contains("isn't an amount")
+  expect mistake_in("spend 2025-01-02 Ben {each("1 800€", "18 €")} rent")
+    .contains("can't be a category")
+  expect mistake_in("spend 2025-01-02 Ben 5 {each("401k", "7-11", "🍕")}") == "no mistake"
+}
+
 test "a mistake says what's wrong" {
   expect mistake_in("settle 2025-02-30 Ben 1") == "2025-02-30 isn't a date like 2025-01-31"
   expect mistake_in("final 2025-01 Cat") == "Cat is neither Ann nor Ben"

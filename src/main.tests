@@ -164,3 +164,10 @@ test "a month isn't counted in both the balance and the plan" with scenarios {
       .contains("\n2025-04  2,000.00  1,500.00")
   })
 }
+
+test "a limit is read as strictly as the journal's amounts" with scenarios {
+  limit = each("1.200", "3e2")
+  with_tool(() => {
+    expect resplit("agree 2025-01 by-income", "--limit {limit}").exit_code == 2
+  })
+}
