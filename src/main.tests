@@ -171,3 +171,37 @@ test "a limit is read as strictly as the journal's amounts" with scenarios {
     expect resplit("agree 2025-01 by-income", "--limit {limit}").exit_code == 2
   })
 }
+
+// The cents that a person would read in `word`: digits, of which at most two follow a point.
+fn plain_cents(word: Str) -> Int? {
+  (whole, after_point) = word.cut('.')
+  places = after_point else ""
+  digits = try "{whole}{places}".to_u64()
+  if places.size <= 2 { Int(digits) * 10.pow(2 - places.size) } else { none }
+}
+
+test "every amount in a journal is read as it's written, or else refused" {
+  word = "{each("", "1", "12")}{each("", ".", ",", "e", " ", " $")}"
+    + "{each("0", "05", "200", "200.125")}{each("", ".", "e1", "€", " €")}"
+  text = "partners A B\nagree 2025-01 0:1\nsettle 2025-01-01 A 0.01\n"
+    + each("settle 2025-01-01 A {word}", "spend 2025-01-01 A {word} rent")
+  if plain_cents(word.trim()) is some(cents) {
+    expect journal.parse(text).ledger.statement().debt()?.amount.units == cents + 1
+  } else {
+    expect journal.parse(text) fails entries.Mistake { .. }
+  }
+}
+
+test "every limit is read as it's written, or else refused" with scenarios {
+  word = "3{each("", ".", ",", "e")}{each("0", "05", "200")}"
+  input = "partners A B\nspend 2025-01-01 A 8000 rent"
+  with_tool(() => {
+    ran = run_command("- --limit {word}", input: input)
+    if plain_cents(word) is some(cents) {
+      first_step = ran.stdout.lines().first_where(line => line.starts_with("2025-02")) else ""
+      expect plain_cents(first_step.words().list()[6].replace(",", "")) == cents
+    } else {
+      expect ran.exit_code == 2
+    }
+  })
+}
