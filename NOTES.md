@@ -28,6 +28,7 @@
 - Stakes are counted at cost. There's no depreciation or resale.
 - Names of partners, categories and assets are compared without regard to case.
 - A journal's lines may end with LF, CR LF or CR.
+- An amount, in a journal or after `--limit`, has at most two decimal places, and no exponent, thousands separator or currency sign. A category can't be just a number or a currency sign.
 - There's one currency, and amounts can't be negative, so enter a partly refunded expense at what it finally cost. A ledger refuses an entry that would take its total past 2^63 - 1 cents.
 - A plan expects the monthly average of each category, rounded down, over the twelve months that end with the latest everyday expense, or over all of them if there are fewer. Gifts and lasting purchases are left out.
 - A plan starts by default in the month after the last that has an expense, a settle-up or a mark. It's refused if it would include a final month, or one whose entries have already moved the balance.

@@ -115,11 +115,19 @@ fn ratio_of(word: Str) -> Ratio? {
 
 // These would otherwise be misread in silence: "1 800 rent", "rent, food" and "rent #remark".
 fn read_category(word: Str) -> Category {
-  if Money.read(word) is not none or word.contains(",") or word.starts_with("#") {
-    reject("{word} can't be a category, which isn't a number and has no comma or leading #")
+  if is_part_of_amount(word) or word.contains(",") or word.starts_with("#") {
+    reject(
+      "{word} can't be a category, which isn't part of an amount and has no comma or leading #"
+    )
   }
 
   Category(word)
+}
+
+// Whether `word` is a number, a currency sign, or both.
+fn is_part_of_amount(word: Str) -> Bool {
+  number = unicode.split_where(word, char => unicode.category(char) is :currency_symbol).join("")
+  Money.read(number) is not none or number.bytes.all(byte => byte.is_digit() or byte == '.')
 }
 
 fn read_partner(word: Str, names: Names) -> Partner {
@@ -129,11 +137,27 @@ fn read_partner(word: Str, names: Names) -> Partner {
 }
 
 fn read_amount(word: Str) -> Amount {
-  money = Money.read(word) else reject("{word} isn't an amount like 1200 or 12.50")
+  // Money.read would take 12e05 for 1,200,000.
+  plain = if word.bytes.any(byte => byte.is_letter()) { none } else { Money.read(word) }
+  money = plain else reject("{word} isn't an amount like 1200 or 12.50")
 
   // Whoever writes 1.200 more likely means 1200 than 1.20.
   if (word.cut('.').1 else "").size > 2 { reject("{word} has more than two decimal places") }
   Amount.of(money) else reject("an amount can't be negative")
+}
+
+// An amount on the command line, which is read just as one in a journal is.
+pub data WrittenAmount { amount: Amount }
+
+pub WrittenAmount is Shown, FromText {
+  misfit = "has to be an amount like 1200 or 12.50"
+
+  fn text(self) -> Text { @amount.text() }
+
+  fn read(text: Str) -> WrittenAmount? {
+    amount = read_amount(text) catch Mistake(_) { return none }
+    WrittenAmount { amount }
+  }
 }
 
 fn read_date(word: Str) -> Date {

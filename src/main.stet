@@ -3,7 +3,7 @@ import cli
 import io
 import system
 import time { YearMonth }
-import ./entries
+import ./entries { WrittenAmount }
 import ./journal { Journal }
 import ./report
 import ./resplit/budget { typical_month }
@@ -11,13 +11,13 @@ import ./resplit/catch_up { AlreadyCounted, NeverClears }
 import ./resplit/incomes { NoIncome }
 import ./resplit/ledger { Refusal }
 import ./resplit/preview { Preview }
-import ./resplit/shares { Amount }
 
 // Resplits a couple's past spending, and says who owes whom.
 data Options {
   file: cli.FileOrDash,  // the journal, or - for standard input
-  expenses: Bool,  // list each expense with its two shares
-  limit: Amount?,  // plan a catch-up, in which whoever owes pays at most this much extra a month
+  expenses: Bool,        // list each expense with its two shares
+  // plan a catch-up, in which whoever owes pays at most this much extra a month
+  limit: WrittenAmount?,
   from: YearMonth?,  // start it in this month, and not the one after the journal's last
 } where from is none or limit is not none, "--from needs --limit"
 
@@ -48,7 +48,7 @@ fn describe(book: Journal, options: Options) -> Text {
 
   // A plan is for the debt after the resplit, under the new terms and the limit that was asked for.
   claim before catch_up.plan(given, owed, most, first_month, _) {
-    options.limit == most
+    options.limit?.amount == most
       and (options.from is none or options.from == first_month)
       and any Preview.new returned shown {
         identical(given, shown.changed) and shown.after.debt() == owed
@@ -70,7 +70,7 @@ fn describe(book: Journal, options: Options) -> Text {
   sections.push(report.summary(preview, book.names))
   if options.limit is some(limit) and preview.after.debt() is some(debt) {
     start = options.from else preview.after.next_month() else fail NeverClears {}
-    steps = catch_up.plan(preview.changed, debt, limit, start, typical_month(preview.after))
+    steps = catch_up.plan(preview.changed, debt, limit.amount, start, typical_month(preview.after))
     sections.push(report.plan(steps, debt.debtor, book.names))
   }
 
