@@ -55,3 +55,9 @@ test "a mistake says what's wrong" {
   expect mistake_in("agree 2025-01 {each("0:0", "-1:2", "60")}").ends_with("a ratio like 60:40")
   expect read_names(["partners", "Ann", "ann"]) fails Mistake { .. }
 }
+
+test "a remark whose # lacks a space isn't taken for names" {
+  expect mistake_in("agree 2025-01 9:1 rent# not food").starts_with("rent# can't be a category")
+  expect mistake_in("buy 2025-01-02 Ann 9 transport car #second half")
+    == "to begin a remark, put a space on each side of the #"
+}
