@@ -61,3 +61,30 @@ test "a remark whose # lacks a space isn't taken for names" {
   expect mistake_in("buy 2025-01-02 Ann 9 transport car #second half")
     == "to begin a remark, put a space on each side of the #"
 }
+
+test "however a remark is spaced, its line means the same or is refused" {
+  line = each(
+    "spend 2025-01-02 Ann 9 rent",
+    "spend 2025-01-02 Ann 9 rent for January",
+    "buy 2025-01-02 Ann 9 transport car",
+    "gift buy 2025-01-02 Ann 9 home flat #2",
+    "settle 2025-01-02 Ben 5",
+    "income 2025-01-02 Ann 5",
+    "agree 2025-01 9:1",
+    "agree 2025-01 9:1 rent",
+    "final 2025-01 Ben",
+    "resplit",
+  )
+  mark = "{each(" ", "", "\u{a0}")}{each("#", "##")}{each(" ", "", "\u{a0}")}"
+  remarked = entry("{line}{mark}{each("not food", "", "see #2")}") catch _ {
+    expect mark != " # "
+    return
+  }
+
+  expect without_note(remarked) == without_note(entry(line))
+}
+
+// A note is free text, which no figure depends on.
+fn without_note(given: Entry) -> Entry {
+  if given is :expense(expense) { :expense(Expense { ..expense, note: "" }) } else { given }
+}
