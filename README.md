@@ -44,7 +44,7 @@ After a table of the months, that prints:
 | `agree 2025-01 by-income rent groceries` | A rule from that month on, or for a range such as `2025-01..2025-06`. It's `evenly`, `by-income` or a ratio such as `60:40`, in the order of the partners. With no categories, it covers all. |
 | `final 2025-01 Ann` | Ann marks the month final. |
 | `resplit` | Only `agree` and `income` lines can follow. The report compares before and after them. Delete this line once you've both accepted them, and carry on. |
-| `# a remark` | A comment, on its own line or at the end of one. |
+| `# a remark` | A comment, on its own line or at the end of one, where the `#` needs a space on each side. A purchase's name can have a `#` only before a digit, as in `flat #2`. |
 
 Lines take effect in the order written. A month is fixed by the lines above its second `final`, so **add corrections at the end**: editing an earlier line describes a different past.
 

@@ -72,16 +72,26 @@ fn read_expense(words: [Str], names: Names) -> Expense {
   [verb, date, who, amount, category, ..] =
     words else reject("expected a date, a payer, an amount and a category")
   rest = words[5..].join(" ")
-  is_lasting = verb == "buy"
-  if is_lasting and rest.is_empty() { reject("name what was bought, after its category") }
   Expense {
     date: read_date(date),
     payer: read_partner(who, names),
     amount: read_amount(amount),
     category: read_category(category),
-    asset: if is_lasting { rest } else { none },
+    asset: if verb == "buy" { read_asset(rest) } else { none },
     note: rest,
   }
+}
+
+// "flat #2" is a name. But "flat #B" may be a name or a remark, and either guess could mix up
+// stakes.
+fn read_asset(name: Str) -> Text {
+  if name.is_empty() { reject("name what was bought, after its category") }
+  after_marks = name.split('#').list()[1..]
+  if not after_marks.all(text => text.get(0) is some('0'..='9')) {
+    reject("to begin a remark, put a space on each side of the #")
+  }
+
+  name
 }
 
 fn read_agreement(months: Str, rule: Str, categories: [Str]) -> Agreement {
@@ -115,10 +125,8 @@ fn ratio_of(word: Str) -> Ratio? {
 
 // These would otherwise be misread in silence: "1 800 rent", "rent, food" and "rent #remark".
 fn read_category(word: Str) -> Category {
-  if is_part_of_amount(word) or word.contains(",") or word.starts_with("#") {
-    reject(
-      "{word} can't be a category, which isn't part of an amount and has no comma or leading #"
-    )
+  if is_part_of_amount(word) or word.contains(",") or word.contains("#") {
+    reject("{word} can't be a category, which isn't part of an amount and has no comma or #")
   }
 
   Category(word)
