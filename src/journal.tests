@@ -38,3 +38,8 @@ test "a refused entry is reported with its line" {
   expect mistake_in("{history}agree 2025-01 by-income\n{both_mark}")
     .starts_with("line 7: 2025-01 is split by income, so enter what Ann earned from 2025-01-01")
 }
+
+test "an entry after a word processor's line break is read" {
+  text = "{history}spend 2025-01-02 Ann 10 tea for two\u{2028}settle 2025-01-03 Ben 5"
+  expect parse(text).ledger.statement().debt()?.amount == 50
+}
