@@ -22,7 +22,8 @@ test "a file from Windows is read" {
 }
 
 test "no entry is lost, however the line before it ends" {
-  end = each("\n", "\r\n", "\r")
+  // These are all of Unicode's mandatory line breaks.
+  end = each("\n", "\r\n", "\r", "\u{b}", "\u{c}", "\u{85}", "\u{2028}", "\u{2029}")
   text = "{history}spend 2025-01-02 Ann 10 tea{end}# paid back{end}settle 2025-01-03 Ben 5{end}"
   expect parse(text).ledger.statement().debt()?.amount == 50
   expect mistake_in("{text}resplit now") == "line 8: expected nothing after resplit"
