@@ -1,4 +1,5 @@
 // Replays a journal into a ledger, in the order in which its lines were written.
+import unicode
 import ./entries { Entry, Mistake, Names, reject }
 import ./resplit/incomes { NoIncome }
 import ./resplit/ledger { Ledger, Refusal }
@@ -13,16 +14,20 @@ pub fn parse(text: Str) -> Journal {
     entries.read_entry never failed and Journal.record never failed
   }
 
-  // A lone CR ends a line too, or the entry after it would be taken for part of a note.
-  plain = text.trim_prefix("\u{feff}").replace("\r\n", "\n").replace("\r", "\n")
+  plain = text.trim_prefix("\u{feff}").replace("\r\n", "\n")
   var started: Journal? = none
-  for index, line in plain.lines() {
+  for index, line in unicode.split_where(plain, is_line_break) {
     words = entries.words_of(line)
     if words.is_empty() { continue }
     add_line(edit started, words) catch e { reject("line {index + 1}: {e.message}") }
   }
 
   started else reject("the journal is empty")
+}
+
+// Whatever an editor may show as a new line is one, or its entry would be taken for part of a note.
+fn is_line_break(char: Char) -> Bool {
+  char is '\n' | '\r' | '\u{b}' | '\u{c}' | '\u{85}' | '\u{2028}' | '\u{2029}'
 }
 
 fn add_line(edit started: Journal?, words: [Str]) {
