@@ -44,3 +44,9 @@ test "an entry after a word processor's line break is read" {
   text = "{history}spend 2025-01-02 Ann 10 tea for two\u{2028}settle 2025-01-03 Ben 5"
   expect parse(text).ledger.statement().debt()?.amount == 50
 }
+
+test "an unseen character doesn't take an expense out of its agreement" {
+  agreed = "partners Ann Ben\nagree 2025-01 9:1 rent\nspend 2025-01-01 Ann 100"
+  expect parse("{agreed} rent\u{200e}").ledger.statement().debt()?.amount == 10
+  expect mistake_in("{agreed} rent\u{a0}January").ends_with("type a plain space in its place")
+}
