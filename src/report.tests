@@ -140,3 +140,30 @@ test "a journal can't send control characters to the terminal" {
   report = summary_of("buy 2025-01-01 Ann 1 home \u{1b}[2J\nresplit\nagree 2025-01 1:2 \u{1b}[2J")
   expect not report.contains("\u{1b}")
 }
+
+// Every space and invisible character of Unicode's first plane, but for its line breaks.
+const unseen: List<Char> = List
+  .filled_by(0x10000, code => u32(code))
+  .filter_map(code => Char.of(code))
+  .filter(char => unicode.category(char) is :space_separator or unicode.is_default_ignorable(char))
+
+test "a journal that looks the same has the same report, or is refused" {
+  char = each(unseen)
+
+  // A purchase is printed as it was first spelled, so that line isn't varied.
+  first_line = "buy 2025-01-01 Ann 100 transport blue car\n"
+  plain = """
+    buy 2025-01-02 Ann 300 transport blue car
+    spend 2025-01-03 Ben 70 rent for January
+    resplit
+    agree 2025-01 9:1 rent transport
+    """
+  expected = summary_of(first_line + plain)
+  for at in 0..plain.size {
+    if char.is_space() and plain[at] != ' ' { continue }
+    rest = if char.is_space() { plain[at + 1..] } else { plain[at..] }
+    varied = "{plain[..at]}{char}{rest}"
+    report = summary_of(first_line + varied) catch entries.Mistake(_) { continue }
+    expect report == expected
+  }
+}
