@@ -26,7 +26,7 @@
 - A final month refuses new expenses and settle-ups. Date a forgotten one in an open month.
 - The giver bears a gift toward a lasting purchase, and the other partner owns that stake.
 - Stakes are counted at cost. There's no depreciation or resale.
-- Names of partners, categories and assets are compared without regard to case.
+- Names of partners, categories and assets are compared without regard to case, spacing or invisible characters. In a journal, a category with a no-break or other unusual space inside it is refused.
 - A journal's lines may end with LF, CR LF, CR or any other of Unicode's line breaks.
 - An amount, in a journal or after `--limit`, has at most two decimal places, and no exponent, thousands separator or currency sign. A category can't be just a number or a currency sign.
 - There's one currency, and amounts can't be negative, so enter a partly refunded expense at what it finally cost. A ledger refuses an entry that would take its total past 2^63 - 1 cents.

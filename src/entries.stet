@@ -4,6 +4,7 @@ import unicode
 import ./resplit/expenses { Category, Expense }
 import ./resplit/incomes { Income }
 import ./resplit/shares { Amount, Money, Partner, Ratio }
+import ./resplit/spelling { name_key }
 import ./resplit/statement { SettleUp }
 import ./resplit/terms { Agreement, Change, Rule, Scope }
 
@@ -35,7 +36,7 @@ pub fn words_of(line: Str) -> List<Str> {
 
 pub fn read_names(words: [Str]) -> Names {
   ["partners", first, second] = words else reject("a journal begins with: partners NAME NAME")
-  if unicode.name_key(first) == unicode.name_key(second) { reject("the two names must differ") }
+  if name_key(first) == name_key(second) { reject("the two names must differ") }
   Names { first, second }
 }
 
@@ -125,11 +126,16 @@ fn ratio_of(word: Str) -> Ratio? {
 
 // These would otherwise be misread in silence: "1 800 rent", "rent, food" and "rent #remark".
 fn read_category(word: Str) -> Category {
-  if is_part_of_amount(word) or word.contains(",") or word.contains("#") {
+  category = Category(word)
+  if category.name.contains(" ") {
+    reject("{word} has an unusual space, so type a plain space in its place")
+  }
+
+  if is_part_of_amount(category.name) or word.contains(",") or word.contains("#") {
     reject("{word} can't be a category, which isn't part of an amount and has no comma or #")
   }
 
-  Category(word)
+  category
 }
 
 // Whether `word` is a number, a currency sign, or both.
@@ -139,8 +145,8 @@ fn is_part_of_amount(word: Str) -> Bool {
 }
 
 fn read_partner(word: Str, names: Names) -> Partner {
-  key = unicode.name_key(word)
-  Partner.all.first_where(partner => unicode.name_key(names.of(partner)) == key)
+  key = name_key(word)
+  Partner.all.first_where(partner => name_key(names.of(partner)) == key)
     else reject("{word} is neither {names.first} nor {names.second}")
 }
 

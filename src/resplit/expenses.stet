@@ -1,12 +1,12 @@
 // What the couple spent, and who bears each expense.
 import time { Date }
-import unicode
 import ./shares { Amount, Money, Partner, Ratio, Shares, is_proportional }
+import ./spelling { name_key }
 
-// Categories that differ only in case are the same one.
+// Categories whose names have the same key are the same one.
 pub type Category { pub readonly name: Text }
 
-pub fn Category.new(name: Str) -> Category { Category { name: unicode.name_key(name) } }
+pub fn Category.new(name: Str) -> Category { Category { name: name_key(name) } }
 
 pub data Expense {
   date: Date,

@@ -1,7 +1,7 @@
 // Who owns how much of the lasting things that the couple bought.
-import unicode
 import ./expenses { Line }
 import ./shares { Amount, Partner, Shares }
+import ./spelling { name_key }
 import ./statement { Month, Statement }
 
 // Stakes are counted at cost, whatever the thing is worth today.
@@ -16,7 +16,7 @@ pub spec fn owned(line: Line, partner: Partner) -> Int {
 
 // Whether `line` paid toward the asset whose name has this key.
 pub spec fn pays_toward(line: Line, key: Text) -> Bool {
-  line.expense.asset is some(name) and unicode.name_key(name) == key
+  line.expense.asset is some(name) and name_key(name) == key
 }
 
 pub spec fn was_bought(months: [Month], key: Text) -> Bool {
@@ -59,7 +59,7 @@ fn Asset.add_payment(edit self, line: Line) {
 
 // The assets that have been found so far.
 type Holdings { by_name: Map<Text, Asset> = Map() }
-  claim every key, asset in @by_name { unicode.name_key(asset.name) == key }
+  claim every key, asset in @by_name { name_key(asset.name) == key }
 
 spec fn Holdings.stake(self, key: Text, partner: Partner) -> Int {
   if @by_name.get(key) is some(asset) { asset.stakes.of(partner).units } else { 0 }
@@ -86,35 +86,31 @@ fn Holdings.add_payments(edit self, lines: [Line]) {
 
     name = line.expense.asset else continue
     unpaid = Asset { name, cost: 0, stakes: Shares {} }
-    @by_name.get_or_insert(unicode.name_key(name), unpaid).add_payment(line)
+    @by_name.get_or_insert(name_key(name), unpaid).add_payment(line)
   }
 }
 
-// Gathers the payments toward each asset. Names that differ only in case are the same asset.
+// Gathers the payments toward each asset. Names that have the same key are the same asset.
 pub fn assets(statement: Statement) -> List<Asset> {
   // Each stake is just what the payments toward that asset gave that partner.
   claim every asset in result {
     every partner: Partner {
-      asset.stakes.of(partner).units
-        == stake_after(statement.months, unicode.name_key(asset.name), partner)
+      asset.stakes.of(partner).units == stake_after(statement.months, name_key(asset.name), partner)
     }
   }
 
   // Whatever was bought is listed once, and nothing else is.
   claim every month in statement.months {
     every line in month.lines {
-      line.expense.asset is none
-        or any asset in result { pays_toward(line, unicode.name_key(asset.name)) }
+      line.expense.asset is none or any asset in result { pays_toward(line, name_key(asset.name)) }
     }
   }
 
   claim every at, asset in result {
-    every earlier in 0..at {
-      unicode.name_key(result[earlier].name) != unicode.name_key(asset.name)
-    }
+    every earlier in 0..at { name_key(result[earlier].name) != name_key(asset.name) }
   }
 
-  claim every asset in result { was_bought(statement.months, unicode.name_key(asset.name)) }
+  claim every asset in result { was_bought(statement.months, name_key(asset.name)) }
 
   var holdings = Holdings {}
   for at, month in statement.months {
@@ -130,7 +126,7 @@ pub fn assets(statement: Statement) -> List<Asset> {
 
     invariant every done in statement.months[..at] {
       every line in done.lines {
-        if line.expense.asset is some(name) { holdings.by_name.has(unicode.name_key(name)) }
+        if line.expense.asset is some(name) { holdings.by_name.has(name_key(name)) }
       }
     }
 
@@ -146,8 +142,21 @@ pub proof fn receiver_keeps_gift(statement: Statement, month: Month, gift: Line)
   require statement.months.has(month), month.lines.has(gift), gift.expense.is_gift
 
   claim every asset in assets(statement) {
-    if pays_toward(gift, unicode.name_key(asset.name)) {
+    if pays_toward(gift, name_key(asset.name)) {
       asset.stakes.of(gift.expense.payer.other()) >= gift.expense.amount
     }
+  }
+
+  receiver = gift.expense.payer.other()
+  prove every key: Text {
+    if pays_toward(gift, key) {
+      gift.expense.amount.units <= stake_from(month.lines, key, receiver)
+    }
+  }
+
+  prove every key: Text {
+    stake_from(month.lines, key, receiver) <= stake_after(statement.months, key, receiver)
+  } by {
+    prove every other in statement.months { stake_from(other.lines, key, receiver) >= 0 }
   }
 }
