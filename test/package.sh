@@ -16,3 +16,32 @@ The first partner owes 2400.00.
 2026-03: 1900.00 and 100.00
 2026-04: 1500.00 and 500.00
 END
+
+# The rest of what README.md offers can be called from there too, and its failures caught.
+cat > src/main.tests <<'END'
+import couple/resplit/catch_up { NeverClears }
+import couple/resplit/preview { Preview }
+import couple/resplit/shares { Partner, Ratio, Shares }
+import couple/resplit/stakes
+
+test "a car is resplit" {
+  from = YearMonth { year: 9999, month: 11 }
+  (date, category) = (from.first_day(), Category("transport"))
+  car = Expense { date, payer: :first, amount: 100, category, asset: "car" }
+  var book = Ledger()
+  book.add_expense(car)
+
+  agreement = Agreement { rule: :fixed(Ratio { first: 3, second: 1 }), from }
+  shown = Preview(book, [:agreement(agreement)])
+  expect stakes.assets(shown.after)[0].stakes == Shares { first: 75, second: 25 }
+  expect shown.after.owed_by(:second).stakes == 25
+
+  debt = shown.after.debt() else panic("someone owes")
+  start = YearMonth { year: 9999, month: 12 }
+  expect catch_up.plan(shown.changed, debt, 5, start, Map()) fails NeverClears {}
+
+  for partner in Partner.all { book.mark_final(from, partner) }
+  expect book.add_expense(car) fails :month_is_final(_)
+}
+END
+stet test
