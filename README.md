@@ -52,7 +52,7 @@ To follow a plan, pay by its temporary split, and record who paid what as usual.
 
 ## The library
 
-It's in src/resplit, and does no input or output. [demo/library.stet](demo/library.stet) is a whole program to start from (`stet run demo/library.stet`).
+It's in src/resplit, and does no input or output. [demo/library.stet](demo/library.stet) is a whole program to start from (`stet run demo/library.stet`). To use the library in another project, run `stet add PATH/src/resplit couple/resplit` there, and import its modules as in `import couple/resplit/ledger`.
 
 | To | Call |
 |-|-|

@@ -1,4 +1,6 @@
 // What the couple expects to spend together each month.
+pub module
+
 import time { YearMonth }
 import ./expenses { Category, Line }
 import ./shares { Amount }

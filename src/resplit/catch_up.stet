@@ -1,7 +1,10 @@
 // A temporary split, in which the debtor takes on part of the other's share until they're even.
+pub module
+
 import time { YearMonth }
 import ./budget { Budget }
-import ./ledger { Ledger, paying_never_lowers_forecast }
+import ./incomes { NoIncome }
+import ./ledger { Ledger, Refusal, paying_never_lowers_forecast }
 import ./shares { Amount, Partner, Shares }
 import ./statement { Debt, shortfall }
 
@@ -81,7 +84,7 @@ pub fn plan(
   limit: Amount,
   start: YearMonth,
   budget: Budget,
-) -> List<Step> {
+) -> List<Step> fails NeverClears | AlreadyCounted | Refusal | NoIncome {
   claim if succeeds {
     every step in result { step.extra <= limit and moves_extra(step, debt.debtor) }
   }

@@ -1,4 +1,6 @@
 // What the couple spent, and who bears each expense.
+pub module
+
 import time { Date }
 import ./shares { Amount, Money, Partner, Ratio, Shares, is_proportional }
 import ./spelling { name_key }

@@ -1,4 +1,6 @@
 // What each partner earned, month by month.
+pub module
+
 import time { Date, YearMonth }
 import ./shares { Amount, Money, Partner }
 

@@ -1,7 +1,10 @@
 // A couple's records. This is where a user of the library starts.
+pub module
+
 import time { Date, YearMonth }
 import ./budget { Budget }
 import ./expenses { Category, Expense }
+import ./incomes { NoIncome }
 import ./shares { Amount, Money, Partner, Shares }
 import ./statement { Month, SettleUp, Statement }
 import ./terms { Change, Terms }
@@ -131,7 +134,7 @@ pub fn Ledger.marked_by(self, month: YearMonth) -> Partner? {
 
 pub fn Ledger.is_final(self, month: YearMonth) -> Bool { @pages.get(month) is some(:final(_)) }
 
-pub fn Ledger.add_expense(edit self, expense: Expense) {
+pub fn Ledger.add_expense(edit self, expense: Expense) fails Refusal {
   claim succeeds == (old self).accepts(expense.date, expense.amount)
   claim if fails { identical(self, old self) }
 
@@ -147,7 +150,7 @@ pub fn Ledger.add_expense(edit self, expense: Expense) {
   open_entries(edit @pages, month).expenses.push(expense)
 }
 
-pub fn Ledger.add_settle_up(edit self, settle_up: SettleUp) {
+pub fn Ledger.add_settle_up(edit self, settle_up: SettleUp) fails Refusal {
   claim succeeds == (old self).accepts(settle_up.date, settle_up.amount)
   claim if fails { identical(self, old self) }
 
@@ -200,7 +203,7 @@ pub fn Ledger.apply(edit self, change: Change) {
 
 // Once both partners have marked a month, it's fixed as it stands at the second mark. That mark
 // fails with NoIncome if the month can't be split yet.
-pub fn Ledger.mark_final(edit self, month: YearMonth, partner: Partner) {
+pub fn Ledger.mark_final(edit self, month: YearMonth, partner: Partner) fails NoIncome {
   spec is_second_mark = (old self).marked_by(month) == partner.other()
 
   claim fails == (is_second_mark and not (old self).can_split(month))
@@ -252,7 +255,7 @@ pub spec fn Ledger.matches_month(self, split: Month) -> Bool {
 }
 
 // Fails with NoIncome if one of the month's expenses follows an income that isn't known.
-pub fn Ledger.month(self, month: YearMonth) -> Month {
+pub fn Ledger.month(self, month: YearMonth) -> Month fails NoIncome {
   claim if @final_month(month) is some(kept) { succeeds and result == kept }
   claim succeeds == @can_split(month)
   claim if succeeds { result.month == month and @matches_month(result) }
@@ -279,7 +282,7 @@ pub spec fn Ledger.matches(self, stated: Statement) -> Bool {
     and every split in stated.months { @matches_month(split) }
 }
 
-pub fn Ledger.statement(self) -> Statement {
+pub fn Ledger.statement(self) -> Statement fails NoIncome {
   claim succeeds == every month in @months() { @can_split(month) }
   claim if succeeds { @matches(result) }
 
@@ -332,7 +335,8 @@ pub spec fn Ledger.can_forecast(self, month: YearMonth, budget: Budget) -> Bool 
 }
 
 // How the terms would split `budget`, if `payer` spent it in `month`. Nothing is recorded.
-pub fn Ledger.forecast(self, month: YearMonth, budget: Budget, payer: Partner) -> Shares {
+pub fn Ledger.forecast(self, month: YearMonth, budget: Budget, payer: Partner) -> Shares
+    fails Refusal | NoIncome {
   claim if @is_final(month) { fails }
   claim succeeds == @can_forecast(month, budget)
   claim if succeeds {

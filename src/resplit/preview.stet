@@ -1,6 +1,9 @@
 // Shows what a set of changes would do to the past, before the couple takes them on.
+pub module
+
 import time { YearMonth }
 import ./expenses { Category }
+import ./incomes { NoIncome }
 import ./ledger { Ledger }
 import ./shares { Money, Partner }
 import ./statement { Month, Statement }
@@ -30,7 +33,7 @@ pub spec fn is_resplit_of(after: Month, before: Month) -> Bool {
 }
 
 // Leaves `ledger` as it is. Fails with NoIncome if either statement does.
-pub fn Preview.new(ledger: Ledger, changes: [Change]) -> Preview {
+pub fn Preview.new(ledger: Ledger, changes: [Change]) -> Preview fails NoIncome {
   spec terms = ledger.current_terms()
 
   claim if fails { Ledger.statement failed _ }

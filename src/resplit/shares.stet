@@ -1,4 +1,5 @@
 // Money, the two partners, and how one amount is divided between them.
+pub module
 
 pub type Money = Decimal(2)
 pub type Amount = Money where it >= 0
@@ -34,7 +35,7 @@ pub fn Shares.total(self) -> Amount { @first + @second }
 pub data Ratio { first: Int, second: Int }
   where first >= 0 and second >= 0 and (first > 0 or second > 0)
 
-pub const even = Ratio { first: 1, second: 1 }
+pub const even: Ratio = Ratio { first: 1, second: 1 }
 
 pub fn Ratio.of(self, partner: Partner) -> Int {
   if partner is :first { @first } else { @second }

@@ -1,4 +1,6 @@
 // Who owns how much of the lasting things that the couple bought.
+pub module
+
 import ./expenses { Line }
 import ./shares { Amount, Partner, Shares }
 import ./spelling { name_key }

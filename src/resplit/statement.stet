@@ -1,4 +1,6 @@
 // The couple's months as they were split, and the balance that comes of them.
+pub module
+
 import time { Date, YearMonth }
 import ./expenses { Line }
 import ./shares { Amount, Money, Partner }

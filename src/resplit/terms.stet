@@ -1,4 +1,6 @@
 // The couple's agreements and incomes, which together say how each expense is split.
+pub module
+
 import time { Date, YearMonth }
 import ./expenses { Category, Expense, Line }
 import ./incomes { Income, Incomes, NoIncome }
@@ -138,7 +140,7 @@ fn Terms.income_ratio(self, month: YearMonth) -> IncomeRatio {
 }
 
 // A missing income is a failure only for a category that follows incomes.
-pub fn MonthTerms.ratio(self, category: Category) -> Ratio {
+pub fn MonthTerms.ratio(self, category: Category) -> Ratio fails NoIncome {
   claim if @terms.ratio_due(@month, category) is some(due) {
     succeeds and result == due
   } else {
@@ -156,7 +158,7 @@ pub fn MonthTerms.ratio(self, category: Category) -> Ratio {
 }
 
 // A gift never consults the terms, so no change to them can reopen it.
-pub fn MonthTerms.split(self, expense: Expense) -> Line {
+pub fn MonthTerms.split(self, expense: Expense) -> Line fails NoIncome {
   claim if succeeds { result.expense == expense }
   claim succeeds == (expense.is_gift or @terms.ratio_due(@month, expense.category) is not none)
   claim if succeeds { result.shares == @terms.shares_due(@month, expense) }
