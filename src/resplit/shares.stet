@@ -37,6 +37,8 @@ pub data Ratio { first: Int, second: Int }
 
 pub const even: Ratio = Ratio { first: 1, second: 1 }
 
+claim even.first == even.second
+
 pub fn Ratio.of(self, partner: Partner) -> Int {
   if partner is :first { @first } else { @second }
 }

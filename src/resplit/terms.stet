@@ -147,6 +147,11 @@ pub fn MonthTerms.ratio(self, category: Category) -> Ratio fails NoIncome {
     fails
   }
 
+  // It asks for an income that really is missing.
+  claim if fails NoIncome { partner, month } {
+    month == @month and @terms.incomes.mean_rate(partner, month) is none
+  }
+
   match @terms.rule(@month, category) {
     :evenly => even
     :fixed(ratio) => ratio
