@@ -11,7 +11,12 @@ pub data Journal { names: Names, ledger: Ledger, proposed: List<Change>? = none 
 pub fn parse(text: Str) -> Journal {
   // A line that can't be read or recorded is never skipped.
   claim if succeeds {
-    entries.read_entry never failed and Journal.record never failed
+    entries.read_names never failed
+      and entries.read_entry never failed
+      and Journal.record never failed
+      and Ledger.add_expense never failed
+      and Ledger.add_settle_up never failed
+      and Ledger.mark_final never failed
   }
 
   plain = text.trim_prefix("\u{feff}").replace("\r\n", "\n")

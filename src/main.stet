@@ -61,6 +61,11 @@ fn describe(book: Journal, options: Options) -> Text {
     }
   }
 
+  // A plan that was asked for is left out only if they're even.
+  claim if succeeds and options.limit is not none {
+    report.plan called or any Preview.new returned shown { shown.after.debt() is none }
+  }
+
   preview = Preview(book.ledger, book.proposed else [])
   var sections = List<Text>()
   if options.expenses {
