@@ -14,11 +14,10 @@ import ./resplit/preview { Preview }
 
 // Resplits a couple's past spending, and says who owes whom.
 data Options {
-  file: cli.FileOrDash,  // the journal, or - for standard input
-  expenses: Bool,        // list each expense with its two shares
-  // plan a catch-up, in which whoever owes pays at most this much extra a month
-  limit: WrittenAmount?,
-  from: YearMonth?,  // start it in this month, and not the one after the journal's last
+  file: cli.FileOrDash,   // the journal, or - for standard input
+  expenses: Bool,         // list each expense with its two shares
+  limit: WrittenAmount?,  // plan a catch-up, in which whoever owes pays at most this extra a month
+  from: YearMonth?,       // start it in this month, and not the one after the journal's last
 } where from is none or limit is not none, "--from needs --limit"
 
 Options is cli.Cli {
