@@ -48,7 +48,7 @@ After a table of the months, that prints:
 
 Lines take effect in the order written. A month is fixed by the lines above its second `final`, so **add corrections at the end**: editing an earlier line describes a different past.
 
-To follow a plan, pay by its temporary split, and record who paid what as usual. The balance then falls by itself. Don't enter the temporary split as an agreement. The split is a forecast, so to end exactly even, pay each month's extra on top of your real share of that month.
+To follow a plan, pay the two amounts of its temporary split, and record who paid what as usual. The balance then falls by itself. The percentages beside them are rounded, so paying by those can go over the limit. Don't enter the temporary split as an agreement. The split is a forecast, so to end exactly even, pay each month's extra on top of your real share of that month.
 
 ## The library
 
@@ -71,21 +71,22 @@ Proved of the library, for every call that doesn't panic:
 - **Agreements and incomes.** In an open month, an expense follows the last agreement that covers its month and category, or else is split evenly. A month's earnings are the mean of its days' rates. An agreement leaves alone whatever it doesn't cover, and an income leaves alone earlier months and whatever isn't split by income.
 - **Gifts.** A gift is borne wholly by its giver, and adds nothing to what either owes.
 - **Final months.** A month becomes final at the second partner's mark, with the shares and settle-ups that it has then. Nothing that's entered later changes it.
-- **Statements.** A ledger's statement has each of its entries once, with the months in order. Only a missing income stops it.
+- **Statements.** A ledger's statement has each of its entries once, with the months in order. Only a missing income stops it, and an income is asked for only if it's missing.
 - **The balance** is a partner's shares, less what they paid and what they handed over on the whole. Consumption, stakes and settle-ups each count in their own part of it. What one owes, the other is owed.
 - **Stakes.** Everything that was bought is listed once. A partner's stake is their shares of the payments toward it, except that a gift counts wholly for its receiver. The two stakes add up to its cost.
 - **Previews.** `before` is the statement of the ledger, `changed` is that ledger with each change applied in order, and `after` is the statement of `changed`. Only shares differ between the two, and not those of a gift, of a final month, or of an expense that no change covers. A month's shift is the change in that partner's shares.
 - **The limit.** A plan's usual shares are the budget that it was given, split by the ledger's terms for each month. Whichever partner pays that budget, the debtor is never asked for more than the limit beyond their share of it. The other partner pays less than usual by just the extra.
 - **The end of a plan.** Its extras add up to exactly the debt that it was given, each month says rightly what's still owed, and none follows once that's cleared. It includes no final month, and what's already recorded in its months can't take it past the limit or the debt. It's found, and takes as few months as it can, if an unbroken run of months from its start has room for the debt, and each of them is open, has its incomes known and has nothing owed for it yet.
 
-Proved of the command: a line that's refused is never skipped, and a plan is made for the debt after the resplit, under the new terms and the `--limit` and `--from` that were given.
+Proved of the command: a line that's refused is never skipped, and a plan is made for the debt after the resplit, under the new terms and the `--limit` and `--from` that were given. With `--limit`, it succeeds without making a plan only if they're even.
 
 Where the proofs stop:
 - A plan is proved against its budget, with one bill for each category. Real spending and its rounding can differ from that (see NOTES.md).
-- They take dates, and which names count as the same, from Stet's libraries.
+- They take dates from Stet's libraries. Which names count as the same is only tested.
 - That no share is negative and no sum overflows is checked at run time, wherever the compiler hasn't ruled it out. A ledger's total is proved to fit, but a `Statement` that you build by hand has no such limit.
 
 Only tested:
 - Against independent models, on generated histories: the typical month's budget, and the whole way from a journal's text to the printed balance and stakes.
 - On generated inputs: that following a plan leaves the couple even, and that the summary doesn't overflow at the largest total.
-- By examples: mistakes in a journal, the note about an unused category, the budget and default start that the command gives a plan, the exit codes, and the rest of the report, also on sixty years of spending.
+- On many combinations: how amounts, remarks, line breaks and invisible characters are read.
+- By examples: use from another project, mistakes in a journal, the note about an unused category, the budget and default start that the command gives a plan, the exit codes, and the rest of the report, also on sixty years of spending.
