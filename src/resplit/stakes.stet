@@ -158,7 +158,5 @@ pub proof fn receiver_keeps_gift(statement: Statement, month: Month, gift: Line)
 
   prove every key: Text {
     stake_from(month.lines, key, receiver) <= stake_after(statement.months, key, receiver)
-  } by {
-    prove every other in statement.months { stake_from(other.lines, key, receiver) >= 0 }
   }
 }
