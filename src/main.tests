@@ -205,3 +205,54 @@ test "every limit is read as it's written, or else refused" with scenarios {
     }
   })
 }
+
+// Runs Ann and Ben's journal, whose other lines are separated by semicolons.
+fn run_lines(lines: Str, options: Str = "") -> CommandResult {
+  run_command("- {options}", input: "partners Ann Ben\n{lines.replace("; ", "\n")}")
+}
+
+const ben_marks = "spend 2025-02-01 Ann 100 rent; final 2025-02 Ben"
+
+fn ben_must_mark_again(line: Int) -> CommandResult {
+  CommandResult {
+    exit_code: 1,
+    stderr: "resplit: line {line}: Ben must mark 2025-02 again, since it changed after their mark\n",
+  }
+}
+
+test "a partner isn't bound to figures that they never marked" with scenarios {
+  changed = "{ben_marks}; agree 2025-01 0:1; spend 2025-02-01 Ann 9000 rent"
+  with_tool(() => {
+    expect run_lines("{changed}; final 2025-02 Ann") == ben_must_mark_again(6)
+
+    marked_again = run_lines("{changed}; final 2025-02 Ben; final 2025-02 Ann").stdout
+    expect marked_again.contains(" final\n") and marked_again.ends_with("Ben owes Ann 9,100.00.\n")
+  })
+}
+
+test "a mark doesn't cover a later entry, or other shares" with scenarios {
+  change =
+    each("settle 2025-02-20 Ben 10", "gift spend 2025-02-14 Ann 5 flowers", "agree 2025-01 1:3")
+  with_tool(() => {
+    expect run_lines("{ben_marks}; {change}; final 2025-02 Ann") == ben_must_mark_again(5)
+  })
+}
+
+test "a mark outlasts whatever leaves its month as it was" with scenarios {
+  change = each(
+    "spend 2025-03-01 Ann 70 rent",
+    "income 2025-01-01 Ann 5000",
+    "agree 2025-01 2:2",
+    "agree 2025-01 1:3; agree 2025-01 evenly",
+  )
+  with_tool(() => {
+    rows = run_lines("{ben_marks}; {change}; final 2025-02 Ann").stdout.lines()
+    expect rows[2].words().list() == ["2025-02", "100.00", "50.00", "50.00", "final"]
+  })
+}
+
+test "a mark doesn't cover shares that couldn't be worked out then" with scenarios {
+  lines = "income 2025-01-01 Ann 3000; agree 2025-01 by-income; {ben_marks}; "
+    + "income 2025-01-01 Ben 1000; final 2025-02 Ann"
+  with_tool(() => { expect run_lines(lines) == ben_must_mark_again(7) })
+}
