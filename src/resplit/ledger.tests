@@ -2,7 +2,7 @@ import ./expenses { Category }
 import ./incomes { NoIncome }
 import ./samples { as_gift, by_income, day, earns, even_year, month_of, spent }
 import ./statement { Debt }
-import ./terms { Agreement }
+import ./terms { Agreement, Rule }
 
 test "a new agreement resplits the past, and earlier settle-ups still count" {
   var ledger = even_year()
@@ -107,4 +107,46 @@ test "a forecast splits each category by its own rule" {
 
   budget[Category("yachts")] = Money.units(Int.max_value())
   expect ledger.forecast(from, budget, :first) fails :total_too_large
+}
+
+// These all bear on one month, so that changes often fall between its two marks.
+type Act =
+  | mark(Partner)
+  | spend(Partner, is_gift: Bool)
+  | settle(Partner)
+  | earn(Partner, Bool)
+  | agree(Bool)
+
+test "a month becomes final only as both partners last saw it" (acts: List<Act>) {
+  (february, date) = (month_of("2025-02"), "2025-02-01")
+  var ledger = Ledger(), seen = Map<Partner, Month?>()
+  for act in acts {
+    match act {
+      :spend(payer, is_gift) => {
+        ledger.add_expense(Expense { ..spent(date, payer, 100, "rent"), is_gift })
+      }
+      :settle(payer) => ledger.add_settle_up(SettleUp { date: day(date), payer, amount: 0 })
+      :earn(earner, is_high) => ledger.apply(earns(earner, date, if is_high { 3000 } else { 1000 }))
+      :agree(is_even) => {
+        rule: Rule = if is_even { :evenly } else { :by_income }
+        ledger.apply(:agreement(Agreement { rule, from: february }))
+      }
+      :mark(partner) => {
+        now: Month? = ledger.month(february) catch NoIncome(_) { none }
+        if seen.get(partner.other()) is some(theirs) {
+          _ = ledger.mark_final(february, partner) catch _ {}
+          expect ledger.is_final(february) == (now is not none and now == theirs)
+          if theirs is some(agreed) and ledger.is_final(february) {
+            expect ledger.month(february) == Month { ..agreed, is_final: true }
+            return
+          }
+
+          expect ledger.marked_by(february) == partner.other()
+        } else {
+          ledger.mark_final(february, partner)
+          seen[partner] = now
+        }
+      }
+    }
+  }
 }

@@ -83,6 +83,23 @@ fn model_share(events: [Event], cost: Cost) -> Int {
   (2 * cost.cents * own + first + second) / (2 * (first + second))
 }
 
+// Whether `event` is a second mark, and its month has changed since the other partner's latest.
+pub fn is_stale_mark(past: [Event], event: Event) -> Bool {
+  :mark(month, partner) = event else return false
+  if past.has(event) { return false }
+  marked_at = past.find_last_where(done => done == :mark(month, partner.other())) else return false
+  for at, done in past {
+    if done is :settle(when, _, _) and when == month and at > marked_at { return true }
+    if done is :spend(cost) and cost.month == month {
+      if at > marked_at or model_share(past[..marked_at], cost) != model_share(past, cost) {
+        return true
+      }
+    }
+  }
+
+  false
+}
+
 pub data Outcome { first_owes: Int = 0, first_stake: Int = 0, car_cost: Int = 0 }
 
 pub fn model_outcome(all_events: [Event]) -> Outcome {
@@ -149,14 +166,20 @@ fn enter(edit book: Ledger, event: Event) {
 }
 
 test "the ledger agrees with the model after every event" (generated: List<Event>) {
-  var events: List<Event> = [:earn(1, 1, :first, 0), :earn(1, 1, :second, 0)], book = Ledger()
-  events.extend(generated)
-  for at, event in events {
-    // The model ignores an entry for a final month, and so notices any other that's refused.
-    enter(edit book, event) catch :month_is_final(_) {}
+  incomes: List<Event> = [:earn(1, 1, :first, 0), :earn(1, 1, :second, 0)]
+  var past = List<Event>(), book = Ledger()
+  for event in incomes + generated {
+    if is_stale_mark(past, event) {
+      expect enter(edit book, event) fails _
+    } else {
+      // The model ignores an entry for a final month, and so notices any other that's refused.
+      enter(edit book, event) catch :month_is_final(_) {}
+      past.push(event)
+    }
+
     now = book.statement()
     assets = stakes.assets(now)
-    expect model_outcome(events[..at + 1]) == Outcome {
+    expect model_outcome(past) == Outcome {
       first_owes: now.owed_by(:first).total().units,
       first_stake: assets.sum(asset => asset.stakes.first.units),
       car_cost: assets.sum(asset => asset.cost.units),
