@@ -7,12 +7,11 @@
 - **Does a new rule change who owns the car?** It's taken to, if it covers the car's category and month: whoever bears more of the cost gets that much more stake. To keep the stakes, leave the category out.
 - **Who is expected to pay the bills during a plan?** It matters only for an odd cent, which the payer bears. A plan supposes that it's the partner who is owed, so that the debtor is never asked for too much. If the debtor pays them, the temporary split can leave a cent a month in each category still owed. Paying each extra on top of the month's real share is always exact. Giving every tie's cent to one fixed partner would close the gap, but would move cents in existing journals, final months included.
 - **Should a plan be able to start partway through a month?** It's taken not to: a month whose entries have moved the balance can't be in a plan. The alternative is to split only the rest of that month, which needs to know which of its bills are still to come.
-- **Should a first mark lapse if its month then changes?** It's taken not to, so one partner can add an expense after the other's mark, and then make the month final. The alternative is that both have to mark it again.
 
 ## Rules that must always hold
 1. Our two shares of an expense add up to it exactly, in cents, and neither is negative.
 2. A gift is never reopened: whoever received it never owes a cent for it.
-3. A month that we both marked final never changes, whatever we enter afterward.
+3. A month becomes final only with the entries and shares that both of us marked. It then never changes, whatever we enter afterward.
 4. The balance is what one of us has paid, settle-ups included, beyond their own shares. No cent is lost or counted twice.
 5. Our stakes in a lasting purchase add up to what it cost.
 6. The catch-up plan never asks for more than the paying partner's monthly limit.
@@ -24,7 +23,8 @@
 - An income that changes during a month counts by its days, and the month's earnings are rounded to the nearest cent.
 - An income that wasn't entered isn't zero. If an open month needs one that isn't known from its first day, there's no statement, and the month can't become final.
 - Under a rule by income, a partner who earned nothing bears nothing. If neither earned anything, the month is split evenly.
-- One partner's mark protects nothing, and can't be withdrawn.
+- One partner's mark doesn't stop the month from changing, and can't be withdrawn.
+- If a month can't be split at its second mark, the refusal asks for the missing income. But if an entry was added since the first mark, or another expense's shares have changed, it asks for that mark again.
 - A final month refuses new expenses and settle-ups. Date a forgotten one in an open month.
 - The giver bears a gift toward a lasting purchase, and the other partner owns that stake.
 - Stakes are counted at cost. There's no depreciation or resale.

@@ -48,6 +48,8 @@ After a table of the months, that prints:
 
 Lines take effect in the order written. A month is fixed by the lines above its second `final`, so **add corrections at the end**: editing an earlier line describes a different past.
 
+A mark covers the month as it stood then. The second partner's mark is refused if, since the first partner's latest, the month has had a new expense or settle-up, or one of its expenses has come to have other shares. That includes shares that couldn't be worked out then, for want of an income. An agreement or income that leaves the shares as they were, or was undone, doesn't count. To go on, the first partner marks the month again, above the refused line. In the library, that refusal is `StaleMark { month, partner }`.
+
 To follow a plan, pay the two amounts of its temporary split, and record who paid what as usual. The balance then falls by itself. The percentages beside them are rounded, so paying by those can go over the limit. Don't enter the temporary split as an agreement. The split is a forecast, so to end exactly even, pay each month's extra on top of your real share of that month.
 
 ## The library
@@ -70,7 +72,7 @@ Proved of the library, for every call that doesn't panic:
 - **Shares.** The two shares of each expense add up to it exactly. Unless it's a gift, each is within half a cent of its part, and the payer bears the odd cent of a tie.
 - **Agreements and incomes.** In an open month, an expense follows the last agreement that covers its month and category, or else is split evenly. A month's earnings are the mean of its days' rates. An agreement leaves alone whatever it doesn't cover, and an income leaves alone earlier months and whatever isn't split by income.
 - **Gifts.** A gift is borne wholly by its giver, and adds nothing to what either owes.
-- **Final months.** A month becomes final at the second partner's mark, with the shares and settle-ups that it has then. Nothing that's entered later changes it.
+- **Final months.** A month becomes final at the second partner's mark, with just the entries and shares that it had at both that mark and the first partner's latest. The second mark is refused only if the month has changed between them or lacks an income, and then nothing changes. If the month has changed, the refusal names it and the first partner. Nothing that's entered later changes a final month.
 - **Statements.** A ledger's statement has each of its entries once, with the months in order. Only a missing income stops it, and an income is asked for only if it's missing.
 - **The balance** is a partner's shares, less what they paid and what they handed over on the whole. Consumption, stakes and settle-ups each count in their own part of it. What one owes, the other is owed.
 - **Stakes.** Everything that was bought is listed once. A partner's stake is their shares of the payments toward it, except that a gift counts wholly for its receiver. The two stakes add up to its cost.

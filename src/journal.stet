@@ -2,7 +2,7 @@
 import unicode
 import ./entries { Entry, Mistake, Names, reject }
 import ./resplit/incomes { NoIncome }
-import ./resplit/ledger { Ledger, Refusal }
+import ./resplit/ledger { Ledger, Refusal, StaleMark }
 import ./resplit/terms { Change }
 
 // The ledger has what came before the `resplit` line, and `proposed` has what came after it.
@@ -42,6 +42,7 @@ fn add_line(edit started: Journal?, words: [Str]) {
       match e {
         Mistake(mistake) => fail mistake
         Refusal(refusal) => reject("{refusal}")
+        StaleMark(stale) => reject(explain_stale_mark(stale, journal.names))
         NoIncome(missing) => reject(explain_no_income(missing, journal.names))
       }
     }
@@ -63,6 +64,10 @@ fn Journal.record(edit self, entry: Entry) {
     :change(change) => @ledger.apply(change)
     :resplit => @proposed = List<Change>()
   }
+}
+
+fn explain_stale_mark(stale: StaleMark, names: Names) -> Text {
+  "{names.of(stale.partner)} must mark {stale.month} again, since it changed after their mark"
 }
 
 pub fn explain_no_income(missing: NoIncome, names: Names) -> Text {

@@ -21,14 +21,28 @@ pub Refusal is Shown {
   }
 }
 
-// An open month keeps no shares, so they can't be stale: it's split anew for each statement. A
-// final one keeps the shares that it had when it became final.
+// A second mark was refused, since `month` has changed after `partner` marked it. They have to mark
+// it again first. The ledger is as it was.
+pub data StaleMark { month: YearMonth, partner: Partner }
+
+// An open month is split anew for each statement, so its shares are never out of date. A final one
+// keeps the shares that it had when it became final.
 type Page = open(Entries) | final(Month)
 
-data Entries {
-  expenses: List<Expense> = [],
-  settle_ups: List<SettleUp> = [],
-  marked_by: Partner? = none,
+data Entries { expenses: List<Expense> = [], settle_ups: List<SettleUp> = [], mark: Mark? = none }
+
+// A partner's mark, and the month as it stood then. Entries are only ever added at the end, so it's
+// enough to know how many there were.
+data Mark {
+  partner: Partner,
+  shares: List<Shares?>,  // Those of each expense, or none if an income was missing.
+  settle_up_count: Int,
+}
+
+// An expense that can't be split now doesn't count, since its shares may turn out the same.
+fn Mark.is_outdated_by(self, later: Mark) -> Bool {
+  if later.shares.size != @shares.size or later.settle_up_count != @settle_up_count { return true }
+  any at, shares in later.shares { shares is not none and shares != @shares[at] }
 }
 
 spec fn Page.expenses(self) -> [Expense] {
@@ -70,6 +84,16 @@ fn Entries.split(self, month: YearMonth, terms: Terms) -> Month {
   month_terms = terms.in_month(month)
   lines = @expenses.map(expense => month_terms.split(expense))
   Month { month, lines, settle_ups: @settle_ups }
+}
+
+fn Entries.new_mark(self, partner: Partner, month: YearMonth, terms: Terms) -> Mark {
+  claim result.partner == partner and result.settle_up_count == @settle_ups.size
+  claim result.shares.size == @expenses.size
+  claim every at, shares in result.shares { shares == terms.shares_due(month, @expenses[at]) }
+
+  month_terms = terms.in_month(month)
+  shares = @expenses.map(expense => month_terms.shares(expense))
+  Mark { partner, shares, settle_up_count: @settle_ups.size }
 }
 
 pub type Ledger {
@@ -115,7 +139,7 @@ pub spec fn Ledger.settle_ups_in(self, month: YearMonth) -> [SettleUp] {
 }
 
 pub spec fn Ledger.has_same_marks(self, other: Ledger, month: YearMonth) -> Bool {
-  @marked_by(month) == other.marked_by(month) and @is_final(month) == other.is_final(month)
+  @first_mark(month) == other.first_mark(month) and @is_final(month) == other.is_final(month)
 }
 
 // There are just two reasons to refuse an entry.
@@ -127,9 +151,36 @@ pub spec fn Ledger.final_month(self, month: YearMonth) -> Month? {
   if @pages.get(month) is some(:final(kept)) { kept } else { none }
 }
 
+spec fn Ledger.first_mark(self, month: YearMonth) -> Mark? {
+  if @pages.get(month) is some(:open(entries)) { entries.mark } else { none }
+}
+
+// Whether `month` waits for a second mark, and had its first when it stood as it does in `earlier`.
+pub spec fn Ledger.was_marked_in(self, earlier: Ledger, month: YearMonth) -> Bool {
+  mark = @first_mark(month) else return false
+  (expenses, settle_ups) = (earlier.expenses_in(month), earlier.settle_ups_in(month))
+  expenses.is_prefix_of(@expenses_in(month))
+    and settle_ups.is_prefix_of(@settle_ups_in(month))
+    and mark.settle_up_count == settle_ups.size
+    and mark.shares.size == expenses.size
+    and every at, expense in expenses {
+      mark.shares[at] == earlier.terms.shares_due(month, expense)
+    }
+}
+
+// Whether `month` has other entries than in `earlier`, or an expense has come to have other shares.
+pub spec fn Ledger.has_changed_since(self, earlier: Ledger, month: YearMonth) -> Bool {
+  @expenses_in(month) != earlier.expenses_in(month)
+    or @settle_ups_in(month) != earlier.settle_ups_in(month)
+    or any expense in @expenses_in(month) {
+      @terms.shares_due(month, expense) is some(due)
+        and earlier.terms.shares_due(month, expense) != due
+    }
+}
+
 // The partner who has marked `month`, while it waits for the other.
 pub fn Ledger.marked_by(self, month: YearMonth) -> Partner? {
-  if @pages.get(month) is some(:open(entries)) { entries.marked_by } else { none }
+  if @pages.get(month) is some(:open(entries)) { entries.mark?.partner } else { none }
 }
 
 pub fn Ledger.is_final(self, month: YearMonth) -> Bool { @pages.get(month) is some(:final(_)) }
@@ -201,18 +252,50 @@ pub fn Ledger.apply(edit self, change: Change) {
   @terms.apply(change)
 }
 
-// Once both partners have marked a month, it's fixed as it stands at the second mark. That mark
-// fails with NoIncome if the month can't be split yet.
-pub fn Ledger.mark_final(edit self, month: YearMonth, partner: Partner) fails NoIncome {
+// Once both partners have marked a month, it's fixed. The second mark fails with StaleMark if the
+// month has changed since the first partner's latest, or else with NoIncome if it can't be split
+// yet.
+pub fn Ledger.mark_final(edit self, month: YearMonth, partner: Partner) fails StaleMark | NoIncome {
   spec is_second_mark = (old self).marked_by(month) == partner.other()
 
-  claim fails == (is_second_mark and not (old self).can_split(month))
+  claim if not is_second_mark { succeeds }
+  claim every earlier: Ledger {
+    if is_second_mark and (old self).was_marked_in(earlier, month) {
+      if (old self).has_changed_since(earlier, month) {
+        fails StaleMark
+      } else if (old self).can_split(month) {
+        succeeds
+      } else {
+        fails NoIncome
+      }
+    }
+  }
+
+  claim if fails StaleMark { month: stale, partner: asked } {
+    stale == month and asked == partner.other()
+  }
+
+  // Nobody is bound to an entry or a share that wasn't there when they marked the month.
+  claim every earlier: Ledger {
+    if succeeds and is_second_mark and (old self).was_marked_in(earlier, month) {
+      @final_month(month) is some(kept)
+        and kept.lines.map(line => line.expense) == earlier.expenses_in(month)
+        and kept.settle_ups == earlier.settle_ups_in(month)
+        and every line in kept.lines {
+          line.shares == earlier.terms.shares_due(month, line.expense)
+        }
+    }
+  }
+
   claim if fails { identical(self, old self) }
   claim if succeeds {
     @is_final(month) == (is_second_mark or (old self).is_final(month))
   }
 
-  claim if succeeds and not @is_final(month) { @marked_by(month) == partner }
+  claim if succeeds and not @is_final(month) {
+    @marked_by(month) == partner and @was_marked_in(old self, month)
+  }
+
   claim if succeeds and is_second_mark {
     @month(month).lines == (old self).month(month).lines
       and @month(month).settle_ups == (old self).month(month).settle_ups
@@ -226,10 +309,13 @@ pub fn Ledger.mark_final(edit self, month: YearMonth, partner: Partner) fails No
   }
 
   if @is_final(month) { return }
-  if @marked_by(month) == partner.other() {
+  edit entries = open_entries(edit @pages, month)
+  mark = entries.new_mark(partner, month, @terms)
+  if entries.mark is some(first) and first.partner != partner {
+    if first.is_outdated_by(mark) { fail StaleMark { month, partner: first.partner } }
     @pages[month] = :final(Month { ..@month(month), is_final: true })
   } else {
-    open_entries(edit @pages, month).marked_by = partner
+    entries.mark = mark
   }
 }
 

@@ -1,6 +1,7 @@
 import ./expenses { Category }
 import ./incomes { NoIncome }
 import ./samples { as_gift, by_income, day, earns, even_year, month_of, spent }
+import ./shares { Ratio }
 import ./statement { Debt }
 import ./terms { Agreement, Rule }
 
@@ -94,6 +95,53 @@ test "a month can't become final while an income that it needs is missing" {
   ledger.add_expense(spent("2025-01-01", :first, 5, "tea"))
   expect ledger.both_mark("2025-01") fails NoIncome { .. }
   expect not ledger.is_final(month_of("2025-01"))
+}
+
+test "a refused mark leaves the month open, until both have marked it as it now stands" {
+  february = month_of("2025-02")
+  var ledger = Ledger()
+  ledger.apply(earns(:first, "2025-01-01", 3000))
+  ledger.apply(by_income("2025-01"))
+  ledger.add_expense(spent("2025-02-01", :first, 100, "rent"))
+  ledger.mark_final(february, :second)
+  ledger.apply(earns(:second, "2025-01-01", 1000))
+  for _ in 0..2 {
+    expect ledger.mark_final(february, :first) fails StaleMark {
+      month: YearMonth { year: 2025, month: 2 },
+      partner: :second,
+    }
+
+    expect not ledger.is_final(february)
+  }
+
+  ledger.mark_final(february, :second)
+  ledger.mark_final(february, :first)
+  expect ledger.is_final(february)
+  expect ledger.month(february).lines[0].shares == Shares { first: 75, second: 25 }
+}
+
+test "a mark is stale if two expenses swap shares, though the month's totals are the same" {
+  from = month_of("2025-01")
+  var ledger = Ledger()
+  for category in ["rent", "food"] { ledger.add_expense(spent("2025-01-01", :first, 8, category)) }
+  ledger.mark_final(from, :first)
+  for (category, first, second) in [("rent", 3, 1), ("food", 1, 3)] {
+    rule: Rule = :fixed(Ratio { first, second })
+    ledger.apply(:agreement(Agreement { rule, from, scope: :only([Category(category)]) }))
+  }
+
+  expect ledger.mark_final(from, :second) fails StaleMark { partner: :first, .. }
+}
+
+test "while an income is missing, only a new entry makes a mark stale" {
+  january = month_of("2025-01")
+  var ledger = Ledger()
+  ledger.add_expense(spent("2025-01-01", :first, 8, "tea"))
+  ledger.mark_final(january, :first)
+  ledger.apply(by_income("2025-01"))
+  expect ledger.mark_final(january, :second) fails NoIncome { .. }
+  ledger.add_expense(spent("2025-01-02", :first, 8, "tea"))
+  expect ledger.mark_final(january, :second) fails StaleMark { .. }
 }
 
 test "a forecast splits each category by its own rule" {

@@ -3,7 +3,7 @@
 import time { Date, YearMonth }
 import ./expenses { Category, Expense }
 import ./incomes { Income }
-import ./ledger { Ledger }
+import ./ledger { Ledger, StaleMark }
 import ./shares { Money, Partner, Ratio }
 import ./stakes
 import ./statement { SettleUp }
@@ -170,7 +170,7 @@ test "the ledger agrees with the model after every event" (generated: List<Event
   var past = List<Event>(), book = Ledger()
   for event in incomes + generated {
     if is_stale_mark(past, event) {
-      expect enter(edit book, event) fails _
+      expect enter(edit book, event) fails StaleMark { .. }
     } else {
       // The model ignores an entry for a final month, and so notices any other that's refused.
       enter(edit book, event) catch :month_is_final(_) {}

@@ -170,3 +170,11 @@ pub fn MonthTerms.split(self, expense: Expense) -> Line fails NoIncome {
 
   if expense.is_gift { Line.gift(expense) } else { Line.divided(expense, @ratio(expense.category)) }
 }
+
+// It's none if the expense follows an income that isn't known.
+internal fn MonthTerms.shares(self, expense: Expense) -> Shares? {
+  claim result == @terms.shares_due(@month, expense)
+
+  line = @split(expense) catch NoIncome(_) { return none }
+  line.shares
+}
