@@ -256,3 +256,32 @@ test "a mark doesn't cover shares that couldn't be worked out then" with scenari
     + "income 2025-01-01 Ben 1000; final 2025-02 Ann"
   with_tool(() => { expect run_lines(lines) == ben_must_mark_again(7) })
 }
+
+fn how_to_follow(debtor: Str) -> Text {
+  "\nEach month, {debtor} pays the Extra on top of their share of what's really spent. "
+    + "The split shown is a forecast.\n"
+}
+
+test "a plan says how to end exactly even, even with an odd cent" with scenarios {
+  rent = "spend 2025-01-01 Ben 1000.01 rent"
+  expected = """
+    Catch-up plan: Ann pays extra for 2 months
+    Month    Expected     Ann     Ben   Extra  Still owed
+    2025-02  1,000.01  800.00  200.01  300.00      200.00
+    2025-03  1,000.01  700.00  300.01  200.00        0.00
+
+    """
+  followed = "spend 2025-02-01 Ann 1000.01 rent; settle 2025-02-28 Ben 200; "
+    + "spend 2025-03-01 Ann 1000.01 rent; settle 2025-03-31 Ben 300"
+  with_tool(() => {
+    expect run_lines(rent, "--limit 300").stdout.ends_with(expected + how_to_follow("Ann"))
+    expect run_lines("{rent}; {followed}").stdout.ends_with("\nAnn and Ben are even.\n")
+  })
+}
+
+test "a plan shows no rounded split that would pass the limit" with scenarios {
+  with_tool(() => {
+    expect run_lines("spend 2025-01-01 Ben 2000 rent", "--limit 310").stdout
+      .contains("\n2025-02  2,000.00  1,310.00  690.00  310.00      690.00\n")
+  })
+}
