@@ -1,5 +1,6 @@
 // These tests run the real main on a simulated machine.
 import server/scenarios { CommandResult, run_command, write_file }
+import ./resplit/shares { Money }
 
 const two_months = """
   partners Ann Ben
@@ -283,5 +284,52 @@ test "a plan shows no rounded split that would pass the limit" with scenarios {
   with_tool(() => {
     expect run_lines("spend 2025-01-01 Ben 2000 rent", "--limit 310").stdout
       .contains("\n2025-02  2,000.00  1,310.00  690.00  310.00      690.00\n")
+  })
+}
+
+type Cents = Int where 100 <= it <= 200_000
+type LimitCents = Int where 5000 <= it <= 200_000
+
+// The words of each row of a report's plan, with its headings first.
+fn plan_rows(printed: Str) -> List<List<Text>> {
+  plan = (printed.cut_text("Catch-up plan").1 else "").cut_text("\n\n").0
+  plan.lines()[1..].map(row => row.words().map(word => "{word}"))
+}
+
+test "doing as a printed plan says ends even and within the limit, whoever spends what" (
+  rent: Cents,
+  limit: LimitCents,
+  is_ann_debtor: Bool,
+  bills: List<(Bool, Cents)>,
+) with scenarios {
+  (debtor, other) = if is_ann_debtor { ("Ann", "Ben") } else { ("Ben", "Ann") }
+  with_tool(() => {
+    var lines = "spend 2025-01-01 {other} {Money.units(rent)} rent"
+    printed = run_lines(lines, "--limit {Money.units(limit)}").stdout
+    expect printed.ends_with(how_to_follow(debtor))
+
+    // Nothing else in the table can be taken for an instruction.
+    rows = plan_rows(printed)
+    expect rows[0].join(" ") == "Month Expected Ann Ben Extra Still owed"
+
+    steps = rows[1..]
+    for at, step in steps {
+      extra = plain_cents(step[4].replace(",", "")) else panic("that isn't an amount")
+      expect extra <= limit
+
+      // What the debtor has yet to bear this month. The payer's share has the odd cent.
+      var due = extra
+      for index, (is_debtors, cents) in bills {
+        if index % steps.size != at { continue }
+        payer = if is_debtors { debtor } else { other }
+        lines.add("; spend {step[0]}-01 {payer} {Money.units(cents)} rent")
+        due += if is_debtors { -(cents / 2) } else { cents / 2 }
+      }
+
+      settler = if due > 0 { debtor } else { other }
+      lines.add("; settle {step[0]}-28 {settler} {Money.units(due.abs())}")
+    }
+
+    expect run_lines(lines).stdout.ends_with("\nAnn and Ben are even.\n")
   })
 }

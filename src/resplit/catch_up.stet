@@ -6,7 +6,7 @@ import ./budget { Budget }
 import ./incomes { NoIncome }
 import ./ledger { Ledger, Refusal, paying_never_lowers_forecast }
 import ./shares { Amount, Partner, Shares }
-import ./statement { Debt, shortfall }
+import ./statement { Debt, Month, shortfall }
 
 // One month of a plan. The debtor pays `extra` more than usual, and the other that much less.
 pub data Step {
@@ -39,6 +39,12 @@ pub spec fn repays_all_it_can(step: Step, debtor: Partner, limit: Amount) -> Boo
 pub spec fn owed_for(ledger: Ledger, month: YearMonth, partner: Partner) -> Int? {
   split = ledger.month(month) catch _ { return none }
   shortfall(split, partner)
+}
+
+// Whether `lived` has a month for each step, in which `debtor` bore their real share and its extra.
+pub spec fn is_followed(steps: [Step], lived: [Month], debtor: Partner) -> Bool {
+  lived.size == steps.size
+    and every at, month in lived { -shortfall(month, debtor) == steps[at].extra.units }
 }
 
 // Whether `months` follow one another from `start`, and each can be forecast and has nothing owed.
@@ -118,8 +124,16 @@ pub fn plan(
     }
   }
 
-  // Following it clears the debt. A split is for all of its month, so paying by it also settles
-  // whatever the ledger has as owed for that month.
+  // Whatever is spent and whoever pays, following it keeps within the limit and leaves them even.
+  claim every lived: List<Month> {
+    if succeeds and is_followed(result, lived, debt.debtor) {
+      debt.amount.units + lived.sum(month => shortfall(month, debt.debtor)) == 0
+        and every month in lived { -shortfall(month, debt.debtor) <= limit.units }
+    }
+  }
+
+  // The real share is for all of a month, so bearing it also settles whatever the ledger has as
+  // owed for that month. That mustn't take the plan past the debt.
   claim if succeeds {
     result.sum(step => step.extra.units + (owed_for(ledger, step.month, debt.debtor) else 0))
       == debt.amount.units
