@@ -5,7 +5,6 @@
 - **Is a dated income a payslip or a rate?** It's taken to be a monthly rate, which holds from its date until that partner's next one.
 - **Does marking a month final forgive what's owed for it?** It's taken not to. The month's shares are fixed, and what's unpaid stays in the balance.
 - **Does a new rule change who owns the car?** It's taken to, if it covers the car's category and month: whoever bears more of the cost gets that much more stake. To keep the stakes, leave the category out.
-- **Who is expected to pay the bills during a plan?** It matters only for an odd cent, which the payer bears. A plan supposes that it's the partner who is owed, so that the debtor is never asked for too much. If the debtor pays them, the temporary split can leave a cent a month in each category still owed. Paying each extra on top of the month's real share is always exact. Giving every tie's cent to one fixed partner would close the gap, but would move cents in existing journals, final months included.
 - **Should a plan be able to start partway through a month?** It's taken not to: a month whose entries have moved the balance can't be in a plan. The alternative is to split only the rest of that month, which needs to know which of its bills are still to come.
 
 ## Rules that must always hold
@@ -14,8 +13,8 @@
 3. A month becomes final only with the entries and shares that both of us marked. It then never changes, whatever we enter afterward.
 4. The balance is what one of us has paid, settle-ups included, beyond their own shares. No cent is lost or counted twice.
 5. Our stakes in a lasting purchase add up to what it cost.
-6. The catch-up plan never asks for more than the paying partner's monthly limit.
-7. The plan stops precisely when the balance is cleared: not a cent short, a cent over or a month late. The odd cent in the question above is the one known exception.
+6. Following a plan never costs more than the limit extra in a month, whatever we spend and whoever pays.
+7. Following a plan leaves us exactly even at its end, whatever we spend and whoever pays: not a cent short, a cent over or a month late.
 
 ## Other rules
 - Until an agreement covers an expense, it's split evenly. Where agreements overlap, the one entered last wins.
@@ -33,5 +32,6 @@
 - An amount, in a journal or after `--limit`, has at most two decimal places, and no exponent, thousands separator or currency sign. A category can't be just a number or a currency sign.
 - There's one currency, and amounts can't be negative, so enter a partly refunded expense at what it finally cost. A ledger refuses an entry that would take its total past 2^63 - 1 cents.
 - A plan expects the monthly average of each category, rounded down, over the twelve months that end with the latest everyday expense, or over all of them if there are fewer. Gifts and lasting purchases are left out.
+- A plan's forecast supposes that the partner who is owed pays the bills, and so bears any odd cent.
 - A plan starts by default in the month after the last that has an expense, a settle-up or a mark. It's refused if it would include a final month, or one whose entries have already moved the balance.
 - A month of a plan repays no more than the other partner's usual share, so a plan pauses while that's nothing. It's refused if it wouldn't end by the year 9999.

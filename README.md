@@ -24,10 +24,12 @@ After a table of the months, that prints:
     Ann owes Ben 4,147.20.
 
     Catch-up plan: Ann pays extra for 11 months
-    Month    Expected       Ann     Ben  Split  Usual split   Extra  Still owed
-    2026-01  2,545.83  1,961.60  584.23  77:23        61:39  400.00    3,747.20
+    Month    Expected       Ann     Ben   Extra  Still owed
+    2026-01  2,545.83  1,961.60  584.23  400.00    3,747.20
     ...
-    2026-11  2,545.83  1,708.80  837.03  67:33        61:39  147.20        0.00
+    2026-11  2,545.83  1,708.80  837.03  147.20        0.00
+
+    Each month, Ann pays the Extra on top of their share of what's really spent. The split shown is a forecast.
 
 `--limit` asks for the plan, and is the most that whoever owes will pay in a month beyond their usual share. `--from 2026-03` chooses its first month, and `--expenses` lists each expense's shares. The command changes no file. It exits with 1 for a mistake in the journal or a plan that can't work, 2 for a bad option or an unreadable file, and 3 if output was lost.
 
@@ -50,7 +52,7 @@ Lines take effect in the order written. A month is fixed by the lines above its 
 
 A mark covers the month as it stood then. The second partner's mark is refused if, since the first partner's latest, the month has had a new expense or settle-up, or one of its expenses has come to have other shares. That includes shares that couldn't be worked out then, for want of an income. An agreement or income that leaves the shares as they were, or was undone, doesn't count. To go on, the first partner marks the month again, above the refused line. In the library, that refusal is `StaleMark { month, partner }`.
 
-To follow a plan, pay the two amounts of its temporary split, and record who paid what as usual. The balance then falls by itself. The percentages beside them are rounded, so paying by those can go over the limit. Don't enter the temporary split as an agreement. The split is a forecast, so to end exactly even, pay each month's extra on top of your real share of that month.
+To follow a plan, whoever owes bears their real share of each month plus that month's Extra, by paying bills or by settling up. Record who paid what as usual, dated in that month, and the balance falls by just the Extra. The split's two amounts are only a forecast, which can be off, even by an odd cent. Don't pay by them, or enter them as an agreement.
 
 ## The library
 
@@ -77,18 +79,18 @@ Proved of the library, for every call that doesn't panic:
 - **The balance** is a partner's shares, less what they paid and what they handed over on the whole. Consumption, stakes and settle-ups each count in their own part of it. What one owes, the other is owed.
 - **Stakes.** Everything that was bought is listed once. A partner's stake is their shares of the payments toward it, except that a gift counts wholly for its receiver. The two stakes add up to its cost.
 - **Previews.** `before` is the statement of the ledger, `changed` is that ledger with each change applied in order, and `after` is the statement of `changed`. Only shares differ between the two, and not those of a gift, of a final month, or of an expense that no change covers. A month's shift is the change in that partner's shares.
-- **The limit.** A plan's usual shares are the budget that it was given, split by the ledger's terms for each month. Whichever partner pays that budget, the debtor is never asked for more than the limit beyond their share of it. The other partner pays less than usual by just the extra.
-- **The end of a plan.** Its extras add up to exactly the debt that it was given, each month says rightly what's still owed, and none follows once that's cleared. It includes no final month, and what's already recorded in its months can't take it past the limit or the debt. It's found, and takes as few months as it can, if an unbroken run of months from its start has room for the debt, and each of them is open, has its incomes known and has nothing owed for it yet.
+- **The limit.** A plan's usual shares are the budget that it was given, split by the ledger's terms for each month. No month's extra is above the limit. Whichever partner pays that budget, the forecast never gives the debtor more than the limit beyond their share of it, and it gives the other partner less than usual by just the extra.
+- **The end of a plan.** Its extras add up to exactly the debt that it was given, each month says rightly what's still owed, and none follows once that's cleared. If the debtor bears their real share plus the extra in each month, those months cancel that debt exactly, whatever is spent and whoever pays. It includes no final month, and what's already recorded in its months can't take it past the limit or the debt. It's found, and takes as few months as it can, if an unbroken run of months from its start has room for the debt, and each of them is open, has its incomes known and has nothing owed for it yet.
 
 Proved of the command: a line that's refused is never skipped, and a plan is made for the debt after the resplit, under the new terms and the `--limit` and `--from` that were given. With `--limit`, it succeeds without making a plan only if they're even.
 
 Where the proofs stop:
-- A plan is proved against its budget, with one bill for each category. Real spending and its rounding can differ from that (see NOTES.md).
+- A plan's forecast is proved against its budget, with one bill for each category. Real spending and its rounding can differ from that.
 - They take dates from Stet's libraries. Which names count as the same is only tested.
 - That no share is negative and no sum overflows is checked at run time, wherever the compiler hasn't ruled it out. A ledger's total is proved to fit, but a `Statement` that you build by hand has no such limit.
 
 Only tested:
 - Against independent models, on generated histories: the typical month's budget, and the whole way from a journal's text to the printed balance and stakes.
-- On generated inputs: that following a plan leaves the couple even, and that the summary doesn't overflow at the largest total.
+- On generated inputs: that following the printed plan leaves the couple even and keeps within the limit, and that the summary doesn't overflow at the largest total.
 - On many combinations: how amounts, remarks, line breaks and invisible characters are read.
 - By examples: use from another project, mistakes in a journal, the note about an unused category, the budget and default start that the command gives a plan, the exit codes, and the rest of the report, also on sixty years of spending.

@@ -25,6 +25,7 @@ fn main() {
   debt = resplit.debt() else return Console.print("They're even.")
   Console.print("The {debt.debtor} partner owes {debt.amount}.")
 
+  // This prints each month's forecast. The debtor pays `step.extra` on top of their real share.
   start = YearMonth { year: 2026, month: 1 }
   for step in catch_up.plan(book, debt, 700, start, typical_month(resplit)) {
     Console.print("{step.month}: {step.temporary.first} and {step.temporary.second}")

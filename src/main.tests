@@ -96,12 +96,13 @@ test "a damaged journal is answered or refused, and never panics" (position: u16
 test "a limit adds a plan, which follows the new agreement" with scenarios {
   expected = """
     Catch-up plan: Ann pays extra for 3 months
-    Month    Expected       Ann     Ben  Split  Usual split   Extra  Still owed
-    2025-03  2,000.00  1,500.00  500.00  75:25        60:40  300.00      400.00
-    2025-04  2,000.00  1,500.00  500.00  75:25        60:40  300.00      100.00
-    2025-05  2,000.00  1,300.00  700.00  65:35        60:40  100.00        0.00
+    Month    Expected       Ann     Ben   Extra  Still owed
+    2025-03  2,000.00  1,500.00  500.00  300.00      400.00
+    2025-04  2,000.00  1,500.00  500.00  300.00      100.00
+    2025-05  2,000.00  1,300.00  700.00  100.00        0.00
 
     """
+    + how_to_follow("Ann")
   agreement = "agree 2025-01 by-income"
   with_tool(() => {
     expect resplit(agreement, "--limit 300").stdout.ends_with(expected)
@@ -128,11 +129,12 @@ test "a plan that can't work is refused" with scenarios {
 test "the second partner's plan is printed in the same columns" with scenarios {
   expected = """
     Catch-up plan: Ben pays extra for 2 months
-    Month    Expected     Ann       Ben  Split  Usual split   Extra  Still owed
-    2025-03  2,000.00  200.00  1,800.00  10:90        25:75  300.00      200.00
-    2025-04  2,000.00  300.00  1,700.00  15:85        25:75  200.00        0.00
+    Month    Expected     Ann       Ben   Extra  Still owed
+    2025-03  2,000.00  200.00  1,800.00  300.00      200.00
+    2025-04  2,000.00  300.00  1,700.00  200.00        0.00
 
     """
+    + how_to_follow("Ben")
   with_tool(() => {
     expect resplit("agree 2025-01 1:3 rent", "--limit 300").stdout.ends_with(expected)
   })
@@ -200,7 +202,7 @@ test "every limit is read as it's written, or else refused" with scenarios {
     ran = run_command("- --limit {word}", input: input)
     if plain_cents(word) is some(cents) {
       first_step = ran.stdout.lines().first_where(line => line.starts_with("2025-02")) else ""
-      expect plain_cents(first_step.words().list()[6].replace(",", "")) == cents
+      expect plain_cents(first_step.words().list()[4].replace(",", "")) == cents
     } else {
       expect ran.exit_code == 2
     }

@@ -5,7 +5,7 @@ import ./entries { Names }
 import ./resplit/catch_up { Step }
 import ./resplit/expenses { Expense }
 import ./resplit/preview { Preview }
-import ./resplit/shares { Money, Partner, Shares }
+import ./resplit/shares { Money, Partner }
 import ./resplit/stakes
 import ./resplit/statement { Statement }
 
@@ -127,7 +127,7 @@ fn kind(expense: Expense) -> Text {
 
 pub fn plan(steps: [Step], debtor: Partner, names: Names) -> Text {
   var rows: List<List<Text>> = [
-    ["Month", "Expected", names.first, names.second, "Split", "Usual split", "Extra", "Still owed"],
+    ["Month", "Expected", names.first, names.second, "Extra", "Still owed"],
   ]
   for step in steps {
     rows.push([
@@ -135,21 +135,14 @@ pub fn plan(steps: [Step], debtor: Partner, names: Names) -> Text {
       money(step.temporary.total()),
       money(step.temporary.first),
       money(step.temporary.second),
-      percentages(step.temporary),
-      percentages(step.usual),
       money(step.extra),
       money(step.still_owed),
     ])
   }
 
-  titled_table(
-    "Catch-up plan: {names.of(debtor)} pays extra for {steps.size.with_noun("month", "months")}",
-    rows,
-  )
-}
-
-// This is only a guide. The amounts beside it are exact.
-fn percentages(split: Shares) -> Text {
-  first = split.first.units.mul_div(100, split.total().units, :half_even) else return "-"
-  "{first}:{100 - first}"
+  name = names.of(debtor)
+  title = "Catch-up plan: {name} pays extra for {steps.size.with_noun("month", "months")}"
+  instruction = "Each month, {name} pays the Extra on top of their share of what's really spent. "
+    + "The split shown is a forecast."
+  "{titled_table(title, rows)}\n{sentence(instruction)}"
 }

@@ -22,7 +22,8 @@ awk 'BEGIN {
 # Each of the 240 open months moves a tenth of its 1,500 of food. That's 51 times 700, and 300.
 grep -qx 'Ann owes Ben 36,000.00.' out
 grep -qx 'Catch-up plan: Ann pays extra for 52 months' out
-tail -n 1 out | grep -Eq '^2024-04 .* 300\.00 +0\.00$'
+tail -n 3 out | head -n 1 | grep -Eq '^2024-04 .* 300\.00 +0\.00$'
+tail -n 1 out | grep -q '^Each month, Ann pays the Extra on top of their share'
 test "$(grep -c ' final$' out)" = 480
 
 # A report that couldn't be written isn't taken for a success.

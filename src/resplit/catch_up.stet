@@ -8,7 +8,8 @@ import ./ledger { Ledger, Refusal, paying_never_lowers_forecast }
 import ./shares { Amount, Partner, Shares }
 import ./statement { Debt, Month, shortfall }
 
-// One month of a plan. The debtor pays `extra` more than usual, and the other that much less.
+// One month of a plan. To follow it, the debtor bears their real share of the month plus `extra`.
+// `usual` and `temporary` only forecast the shares without and with it, so don't pay by them.
 pub data Step {
   month: YearMonth,
   usual: Shares,

@@ -67,7 +67,7 @@ test "a plan can include a month that has entries, if they leave the balance alo
 
 type Limit = Amount where it >= 50
 
-test "a couple who follow the plan end up even" (limit: Limit) {
+test "the forecast is right if they spend just what was expected" (limit: Limit) {
   var ledger = resplit_year()
   steps = plan_for(ledger, limit)
   for step in steps {
@@ -80,7 +80,7 @@ test "a couple who follow the plan end up even" (limit: Limit) {
   expect ledger.statement().debt() is none
 }
 
-test "an odd cent never takes the debtor over the limit, or past the debt" {
+test "the forecast can be off by an odd cent, but never asks too much of the debtor" {
   (debtor, payer) = (each(Partner.all), each(Partner.all))
   var ledger = Ledger()
   ledger.add_expense(spent("2025-12-01", debtor.other(), 1000.01, "rent"))
