@@ -335,3 +335,17 @@ test "doing as a printed plan says ends even and within the limit, whoever spend
     expect run_lines(lines).stdout.ends_with("\nAnn and Ben are even.\n")
   })
 }
+
+// Each month of the plan for a debt of 1,000, with its extra.
+fn planned_after(lines: Str) -> Text {
+  printed = run_lines("spend 2025-01-01 Ben 2000 rent; {lines}", "--limit 400").stdout
+  plan_rows(printed)[1..].map(step => "{step[0]} {step[4]}").join(", ")
+}
+
+test "one stray mark doesn't put the plan off, but a final month does" with scenarios {
+  with_tool(() => {
+    expect planned_after("final 2052-01 Ben") == "2025-02 400.00, 2025-03 400.00, 2025-04 200.00"
+    expect planned_after("final 2052-01 Ben; final 2052-01 Ann")
+      == "2052-02 400.00, 2052-03 400.00, 2052-04 200.00"
+  })
+}
