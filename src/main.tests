@@ -349,3 +349,9 @@ test "one stray mark doesn't put the plan off, but a final month does" with scen
       == "2052-02 400.00, 2052-03 400.00, 2052-04 200.00"
   })
 }
+
+test "a lone mark leaves the plan as it was, wherever it is" with scenarios {
+  month = each("2024-12", "2025-01", "2025-02", "2025-04", "9999-12")
+  mark = "final {month} {each("Ann", "Ben")}"
+  with_tool(() => { expect planned_after("{mark}; {mark}") == planned_after("") })
+}

@@ -131,6 +131,18 @@ pub fn model_outcome(all_events: [Event]) -> Outcome {
   outcome
 }
 
+// The month in which a plan starts by default.
+fn model_start(events: [Event]) -> Int? {
+  used = events.filter_map(event => match event {
+    :spend(cost) => cost.month
+    :settle(month, _, _) => month
+    :mark(month, partner) if events.has(:mark(month, partner.other())) => month
+    else => none
+  })
+
+  used.max().map(last => last + 1)
+}
+
 fn on(month: Int, day: Int = 1) -> Date { Date.of(2025, month, day) else panic("that's a date") }
 fn in_2025(month: Int) -> YearMonth { on(month).year_month() }
 
@@ -186,5 +198,6 @@ test "the ledger agrees with the model after every event" (generated: List<Event
     }
 
     expect now.owed_by(:second).total() == -now.owed_by(:first).total()
+    expect now.next_month() == model_start(past).map(month => in_2025(month))
   }
 }
