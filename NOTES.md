@@ -33,5 +33,5 @@
 - There's one currency, and amounts can't be negative, so enter a partly refunded expense at what it finally cost. A ledger refuses an entry that would take its total past 2^63 - 1 cents.
 - A plan expects the monthly average of each category, rounded down, over the twelve months that end with the latest everyday expense, or over all of them if there are fewer. Gifts and lasting purchases are left out.
 - A plan's forecast supposes that the partner who is owed pays the bills, and so bears any odd cent.
-- A plan starts by default in the month after the last that has an expense, a settle-up or a mark. It's refused if it would include a final month, or one whose entries have already moved the balance.
+- A plan starts by default in the month after the last that has an expense, a settle-up or both marks. It's refused if it would include a final month, or one whose entries have already moved the balance.
 - A month of a plan repays no more than the other partner's usual share, so a plan pauses while that's nothing. It's refused if it wouldn't end by the year 9999.

@@ -90,7 +90,7 @@ Where the proofs stop:
 - That no share is negative and no sum overflows is checked at run time, wherever the compiler hasn't ruled it out. A ledger's total is proved to fit, but a `Statement` that you build by hand has no such limit.
 
 Only tested:
-- Against independent models, on generated histories: the typical month's budget, and the whole way from a journal's text to the printed balance and stakes.
+- Against independent models, on generated histories: the typical month's budget, a plan's default start, and the whole way from a journal's text to the printed balance and stakes.
 - On generated inputs: that following the printed plan leaves the couple even and keeps within the limit, and that the summary doesn't overflow at the largest total.
 - On many combinations: how amounts, remarks, line breaks and invisible characters are read.
 - By examples: use from another project, mistakes in a journal, the note about an unused category, the budget and default start that the command gives a plan, the exit codes, and the rest of the report, also on sixty years of spending.

@@ -17,7 +17,7 @@ data Options {
   file: cli.FileOrDash,   // the journal, or - for standard input
   expenses: Bool,         // list each expense with its two shares
   limit: WrittenAmount?,  // plan a catch-up, in which whoever owes pays at most this extra a month
-  from: YearMonth?,       // start it in this month, and not the one after the journal's last
+  from: YearMonth?,       // start it in this month, and not after the last entry or final month
 } where from is none or limit is not none, "--from needs --limit"
 
 Options is cli.Cli {

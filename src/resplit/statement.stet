@@ -71,11 +71,18 @@ pub fn Month.owed_by(self, partner: Partner) -> Balance {
   balance
 }
 
-// Every month that has an entry, earliest first.
+// Every month that has an entry or a mark, earliest first.
 pub data Statement { months: List<Month> }
 
-// The month after the last one. It's none if there are no months, or the calendar ends there.
-pub fn Statement.next_month(self) -> YearMonth? { (try @months.last()).month.plus_months(1) }
+// The month after the last that has an expense, a settle-up or both marks. It's none if there's no
+// such month, or the calendar ends there.
+pub fn Statement.next_month(self) -> YearMonth? {
+  last = try @months.last_where(month => {
+    month.is_final or not month.lines.is_empty() or not month.settle_ups.is_empty()
+  })
+
+  last.month.plus_months(1)
+}
 
 pub fn Statement.owed_by(self, partner: Partner) -> Balance {
   claim (result.consumed + result.stakes + result.settled).units
