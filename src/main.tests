@@ -355,3 +355,19 @@ test "a lone mark leaves the plan as it was, wherever it is" with scenarios {
   mark = "final {month} {each("Ann", "Ben")}"
   with_tool(() => { expect planned_after("{mark}; {mark}") == planned_after("") })
 }
+
+test "a misspelled category is pointed out once, on either side of resplit" with scenarios {
+  lines = "agree 2025-01 3:1 rnet food; spend 2025-01-01 Ben 2000 rent; "
+    + "spend 2025-01-02 Ann 100 Food"
+  with_tool(() => {
+    expect run_lines(lines).stdout
+      .contains("Note: an agreement covers rnet, which no expense has.\n")
+
+    ran = run_lines("{lines}; resplit; agree 2025-01 1:3 RNET fule")
+    expect ran.exit_code == 0 and ran.stdout.ends_with("\nAnn owes Ben 975.00.\n")
+    expect ran.stdout.lines().filter(line => line.starts_with("Note")) == [
+      "Note: an agreement covers rnet, which no expense has.",
+      "Note: an agreement covers fule, which no expense has.",
+    ]
+  })
+}
