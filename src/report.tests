@@ -167,3 +167,48 @@ test "a journal that looks the same has the same report, or is refused" {
     expect report == expected
   }
 }
+
+table Word     | spelling: Str | category: Int {
+  rent         | "rent"        | 1
+  capital_rent | "Rent"        | 1
+  cafe         | "café"        | 2
+  shouted_cafe | "CAFÉ"        | 2
+  fuel         | "Fuel"        | 3
+}
+
+type Naming = agree(List<Word>) | spend(Word) | give(Word) | buy(Word)
+
+fn agreement_on(words: [Word]) -> Text {
+  "agree 2030-01 3:1 {words.map(word => word.spelling).join(" ")}\n"
+}
+
+test "each category that's named and never spent on gets one note, as it was first spelled" (
+  above: List<Naming>,
+  agreed_below: List<Word>,
+) {
+  var text = "", named = List<Word>(), skipped = Set<Int>()
+  for naming in above {
+    text.add(match naming {
+      :agree(words) => agreement_on(words)
+      :spend(word) => "spend 2025-01-01 Ann 1 {word.spelling}\n"
+      :give(word) => "gift spend 2025-02-01 Ben 1 {word.spelling}\n"
+      :buy(word) => "buy 2025-03-01 Ann 1 {word.spelling} thing\n"
+    })
+
+    match naming {
+      :agree(words) => named.extend(words)
+      :spend(word) | :give(word) | :buy(word) => _ = skipped.add(word.category)
+    }
+  }
+
+  var expected = List<Text>()
+  for word in named + agreed_below {
+    if skipped.add(word.category) {
+      expected.push("Note: an agreement covers {word.spelling}, which no expense has.")
+    }
+  }
+
+  text.add("final 2025-01 Ann\nfinal 2025-01 Ben\nresplit\n{agreement_on(agreed_below)}")
+  printed = summary_of(text)
+  expect printed.lines().filter(line => line.starts_with("Note")).join("\n") == expected.join("\n")
+}
