@@ -52,6 +52,8 @@ Lines take effect in the order written. A month is fixed by the lines above its 
 
 A mark covers the month as it stood then. The second partner's mark is refused if, since the first partner's latest, the month has had a new expense or settle-up, or one of its expenses has come to have other shares. That includes shares that couldn't be worked out then, for want of an income. An agreement or income that leaves the shares as they were, or was undone, doesn't count. To go on, the first partner marks the month again, above the refused line. In the library, that refusal is `StaleMark { month, partner }`.
 
+A category that an agreement names and no expense has may be misspelled, so the report has a note for it, in the order and spelling of its first mention. It isn't an error.
+
 To follow a plan, whoever owes bears their real share of each month plus that month's Extra, by paying bills or by settling up. Record who paid what as usual, dated in that month, and the balance falls by just the Extra. The split's two amounts are only a forecast, which can be off, even by an odd cent. Don't pay by them, or enter them as an agreement.
 
 ## The library
@@ -62,7 +64,9 @@ It's in src/resplit, and does no input or output. [demo/library.stet](demo/libra
 |-|-|
 | Record the past | `Ledger()`, and its `add_expense`, `add_settle_up` and `mark_final` |
 | Agree on a rule, or enter or correct an income | `ledger.apply(change)` |
+| Limit an agreement to some categories | `scope: :only([Mention("rent")])` |
 | Compare before and after, without changing the ledger | `Preview(ledger, changes)` |
+| List the categories that may be misspelled | A preview's `unused_categories`, with or without changes |
 | Get the shares and the balance | `ledger.statement()`, and its `months`, `owed_by(partner)` and `debt()` |
 | Get the stakes | `stakes.assets(statement)` |
 | Plan the catch-up | `catch_up.plan(ledger, debt, limit, start, budget)`, with your own budget or `budget.typical_month(statement)` |
@@ -90,7 +94,7 @@ Where the proofs stop:
 - That no share is negative and no sum overflows is checked at run time, wherever the compiler hasn't ruled it out. A ledger's total is proved to fit, but a `Statement` that you build by hand has no such limit.
 
 Only tested:
-- Against independent models, on generated histories: the typical month's budget, a plan's default start, and the whole way from a journal's text to the printed balance and stakes.
+- Against independent models, on generated histories: the typical month's budget, a plan's default start, the notes about unused categories, and the whole way from a journal's text to the printed balance and stakes.
 - On generated inputs: that following the printed plan leaves the couple even and keeps within the limit, and that the summary doesn't overflow at the largest total.
 - On many combinations: how amounts, remarks, line breaks and invisible characters are read.
-- By examples: use from another project, mistakes in a journal, the note about an unused category, the budget and default start that the command gives a plan, the exit codes, and the rest of the report, also on sixty years of spending.
+- By examples: use from another project, mistakes in a journal, the budget and default start that the command gives a plan, the exit codes, and the rest of the report, also on sixty years of spending.

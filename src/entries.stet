@@ -6,7 +6,7 @@ import ./resplit/incomes { Income }
 import ./resplit/shares { Amount, Money, Partner, Ratio }
 import ./resplit/spelling { name_key }
 import ./resplit/statement { SettleUp }
-import ./resplit/terms { Agreement, Change, Rule, Scope }
+import ./resplit/terms { Agreement, Change, Mention, Rule, Scope }
 
 pub data Names { first: Text, second: Text }
 
@@ -103,10 +103,15 @@ fn read_agreement(months: Str, rule: Str, categories: [Str]) -> Agreement {
   scope: Scope = if categories.is_empty() {
     :everything
   } else {
-    :only(categories.map(read_category))
+    :only(categories.map(read_mention))
   }
 
   Agreement { rule: read_rule(rule), from, through, scope }
+}
+
+fn read_mention(word: Str) -> Mention {
+  _ = read_category(word)  // An agreement can't name what no expense could have.
+  Mention(word)
 }
 
 fn read_rule(word: Str) -> Rule {

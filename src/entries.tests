@@ -27,7 +27,7 @@ test "the other entries are read" {
     rule: :fixed(Ratio { first: 70, second: 30 }),
     from: month_of("2025-01"),
     through: month_of("2025-06"),
-    scope: :only([Category("rent"), Category("food")]),
+    scope: :only([Mention("rent"), Mention("food")]),
   }))
 }
 

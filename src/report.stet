@@ -29,8 +29,8 @@ pub fn summary(preview: Preview, names: Names) -> Text {
   var sections: List<Text> = [months(preview, names)]
   if assets(preview, names) is some(section) { sections.push(section) }
   sections.push(balance(preview, names))
-  for category in preview.unused_categories {
-    sections.push(sentence("Note: the new agreement covers {category.name}, which no expense has."))
+  for mention in preview.unused_categories {
+    sections.push(sentence("Note: an agreement covers {mention.spelling}, which no expense has."))
   }
 
   sections.push(verdict(preview.after, names))

@@ -7,7 +7,7 @@ import ./expenses { Category, Expense }
 import ./incomes { NoIncome }
 import ./shares { Amount, Money, Partner, Shares }
 import ./statement { Month, SettleUp, Statement }
-import ./terms { Change, Terms }
+import ./terms { Change, Mention, Terms }
 
 // Why a call was refused. The ledger is then as it was.
 pub type Refusal = month_is_final(YearMonth) | total_too_large
@@ -236,6 +236,8 @@ pub spec fn Ledger.follows_from(self, earlier: Ledger, changes: [Change]) -> Boo
 }
 
 pub spec fn Ledger.current_terms(self) -> Terms { @terms }
+
+internal fn Ledger.mentions(self) -> List<Mention> { @terms.mentions() }
 
 // Records an agreement or an income. It applies to past months too, unless they're final.
 pub fn Ledger.apply(edit self, change: Change) {

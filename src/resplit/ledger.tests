@@ -3,7 +3,7 @@ import ./incomes { NoIncome }
 import ./samples { as_gift, by_income, day, earns, even_year, month_of, spent }
 import ./shares { Ratio }
 import ./statement { Debt }
-import ./terms { Agreement, Rule }
+import ./terms { Agreement, Mention, Rule }
 
 test "a new agreement resplits the past, and earlier settle-ups still count" {
   var ledger = even_year()
@@ -127,7 +127,7 @@ test "a mark is stale if two expenses swap shares, though the month's totals are
   ledger.mark_final(from, :first)
   for (category, first, second) in [("rent", 3, 1), ("food", 1, 3)] {
     rule: Rule = :fixed(Ratio { first, second })
-    ledger.apply(:agreement(Agreement { rule, from, scope: :only([Category(category)]) }))
+    ledger.apply(:agreement(Agreement { rule, from, scope: :only([Mention(category)]) }))
   }
 
   expect ledger.mark_final(from, :second) fails StaleMark { partner: :first, .. }
@@ -147,7 +147,7 @@ test "while an income is missing, only a new entry makes a mark stale" {
 test "a forecast splits each category by its own rule" {
   var ledger = even_year()
   from = month_of("2026-01")
-  ledger.apply(:agreement(Agreement { rule: :by_income, from, scope: :only([Category("rent")]) }))
+  ledger.apply(:agreement(Agreement { rule: :by_income, from, scope: :only([Mention("rent")]) }))
   var budget = Map<Category, Amount>()
   budget[Category("rent")] = 2000
   budget[Category("food")] = 500

@@ -7,7 +7,7 @@ import ./ledger { Ledger, StaleMark }
 import ./shares { Money, Partner, Ratio }
 import ./stakes
 import ./statement { SettleUp }
-import ./terms { Agreement, Rule, Scope }
+import ./terms { Agreement, Mention, Rule, Scope }
 
 // There are few months and categories, so that events often meet.
 pub type MonthNumber = Int where 1 <= it <= 3
@@ -170,7 +170,7 @@ fn enter(edit book: Ledger, event: Event) {
       }
 
       through = length.map(months => in_2025(from + months - 1))
-      scope: Scope = if only is some(topic) { :only([Category(topic.name)]) } else { :everything }
+      scope: Scope = if only is some(topic) { :only([Mention(topic.name)]) } else { :everything }
       book.apply(:agreement(Agreement { rule, from: in_2025(from), through, scope }))
     }
     :mark(month, partner) => book.mark_final(in_2025(month), partner)

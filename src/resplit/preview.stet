@@ -7,14 +7,14 @@ import ./incomes { NoIncome }
 import ./ledger { Ledger }
 import ./shares { Money, Partner }
 import ./statement { Month, Statement }
-import ./terms { Change }
+import ./terms { Change, Mention }
 
 pub type Preview {
   pub readonly before: Statement,
   pub readonly after: Statement,
   pub readonly changed: Ledger,  // The ledger to go on with, if they accept.
-  // Categories that a new agreement names and no expense has, which may be misspelled.
-  pub readonly unused_categories: List<Category>,
+  // The first mention of each category that any agreement names and no expense has, in order.
+  pub readonly unused_categories: List<Mention>,
 } where before.months.size == after.months.size
   claim @changed.matches(@after)
   claim every at, month in @after.months { is_resplit_of(month, @before.months[at]) }
@@ -67,21 +67,21 @@ pub fn Preview.new(ledger: Ledger, changes: [Change]) -> Preview fails NoIncome 
     changed.apply(change)
   }
 
-  unused_categories = find_unused_categories(before, changes)
+  unused_categories = find_unused_categories(before, changed.mentions())
   Preview { before, after: changed.statement(), changed, unused_categories }
 }
 
-fn find_unused_categories(statement: Statement, changes: [Change]) -> List<Category> {
-  var named = Set<Category>()
-  for change in changes {
-    if change is :agreement(agreement) and agreement.scope is :only(categories) {
-      named.extend(categories)
-    }
+fn find_unused_categories(statement: Statement, mentions: [Mention]) -> List<Mention> {
+  var seen = Set<Category>(), unused = List<Mention>()
+  for month in statement.months {
+    for line in month.lines { seen.add(line.expense.category) }
   }
 
-  named.keys().filter(category => {
-    not statement.months.any(month => month.lines.any(line => line.expense.category == category))
-  })
+  for mention in mentions {
+    if seen.add(mention.category) { unused.push(mention) }
+  }
+
+  unused
 }
 
 // A month as it's now split, and how much more of it a partner bears than they did.

@@ -1,5 +1,5 @@
 import ./samples { by_income, earns, even_year, month_of }
-import ./terms { Agreement }
+import ./terms { Agreement, Scope }
 
 test "a preview shows what each month moves" {
   preview = Preview(even_year(), [by_income("2025-10"), earns(:second, "2025-12-01", 9000)])
@@ -9,8 +9,19 @@ test "a preview shows what each month moves" {
     == "[0.00, 200.00, 200.00, -200.00]"
 }
 
+fn covering(categories: [Str]) -> Change {
+  scope: Scope = :only(categories.map(name => Mention(name)))
+  :agreement(Agreement { rule: :by_income, from: month_of("2025-01"), scope })
+}
+
 test "a category that no expense has is pointed out" {
-  categories: List<Category> = [Category("rent"), Category("rnet")]
-  agreement = Agreement { rule: :by_income, from: month_of("2025-01"), scope: :only(categories) }
-  expect Preview(even_year(), [:agreement(agreement)]).unused_categories == [Category("rnet")]
+  expect Preview(even_year(), [covering(["rent", "rnet"])]).unused_categories == [Mention("rnet")]
+}
+
+test "so is one that the ledger's own agreements name, once and as it was first spelled" {
+  var ledger = even_year()
+  ledger.apply(covering(["Rnet", "RENT"]))
+  expect Preview(ledger, []).unused_categories == [Mention("Rnet")]
+  expect Preview(ledger, [covering(["fule", "RNET"])]).unused_categories
+    == [Mention("Rnet"), Mention("fule")]
 }

@@ -7,7 +7,12 @@ import ./incomes { Income, Incomes, NoIncome }
 import ./shares { Amount, Partner, Ratio, Shares, even }
 
 pub type Rule = evenly | by_income | fixed(Ratio)
-pub type Scope = everything | only(List<Category>)
+pub type Scope = everything | only(List<Mention>)
+
+// A category as an agreement names it. The spelling is kept only to point out a mistake.
+pub type Mention { pub readonly category: Category, pub readonly spelling: Text }
+
+pub fn Mention.new(spelling: Str) -> Mention { Mention { category: Category(spelling), spelling } }
 
 // A rule for the months from `from` to `through`, both included. With no `through` it has no end.
 pub data Agreement {
@@ -20,14 +25,15 @@ pub data Agreement {
 pub fn Agreement.covers(self, month: YearMonth, category: Category) -> Bool {
   spec is_in_force =
     @from <= month and (@through is none or (@through is some(last) and month <= last))
-  spec is_in_scope = @scope is :everything or (@scope is :only(named) and named.has(category))
+  spec is_in_scope = @scope is :everything
+    or (@scope is :only(named) and any mention in named { mention.category == category })
 
   claim result == (is_in_force and is_in_scope)
 
   if month < @from or month > (@through else month) { return false }
   match @scope {
     :everything => true
-    :only(categories) => categories.has(category)
+    :only(mentions) => mentions.any(mention => mention.category == category)
   }
 }
 
@@ -115,6 +121,16 @@ pub fn Terms.apply(edit self, change: Change) {
     :agreement(agreement) => @agreements.push(agreement)
     :income(income) => @incomes.set(income)
   }
+}
+
+// Every category that an agreement names, in the order entered, and as often as it's named.
+internal fn Terms.mentions(self) -> List<Mention> {
+  var all = List<Mention>()
+  for agreement in @agreements {
+    if agreement.scope is :only(mentions) { all.extend(mentions) }
+  }
+
+  all
 }
 
 // Where agreements overlap, the one that was made last wins.

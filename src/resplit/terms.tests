@@ -13,7 +13,7 @@ fn Terms.ratio_for(self, month: Str, category: Str) -> Ratio {
 }
 
 fn rent_by_income(from: Str) -> Change {
-  :agreement(Agreement { rule: :by_income, from: month_of(from), scope: :only([Category("Rent")]) })
+  :agreement(Agreement { rule: :by_income, from: month_of(from), scope: :only([Mention("Rent")]) })
 }
 
 test "an agreement covers only its categories, from its first month" {
