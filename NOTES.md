@@ -1,11 +1,7 @@
 # Notes
 
 ## Open questions about the spec
-- **Is the monthly limit on the extra payment, or on all that the partner pays?** It's taken to limit the extra, on top of their usual share.
-- **Is a dated income a payslip or a rate?** It's taken to be a monthly rate, which holds from its date until that partner's next one.
-- **Does marking a month final forgive what's owed for it?** It's taken not to. The month's shares are fixed, and what's unpaid stays in the balance.
-- **Does a new rule change who owns the car?** It's taken to, if it covers the car's category and month: whoever bears more of the cost gets that much more stake. To keep the stakes, leave the category out.
-- **Should a plan be able to start partway through a month?** It's taken not to: a month whose entries have moved the balance can't be in a plan. The alternative is to split only the rest of that month, which needs to know which of its bills are still to come.
+None.
 
 ## Rules that must always hold
 1. Our two shares of an expense add up to it exactly, in cents, and neither is negative.
@@ -19,19 +15,23 @@
 ## Other rules
 - Until an agreement covers an expense, it's split evenly. Where agreements overlap, the one entered last wins.
 - Each expense is rounded by itself to the nearest cent. At exactly half a cent, its payer bears the odd one.
+- An income is a monthly rate, which holds from its date until that partner's next one.
 - An income that changes during a month counts by its days, and the month's earnings are rounded to the nearest cent.
 - An income that wasn't entered isn't zero. If an open month needs one that isn't known from its first day, there's no statement, and the month can't become final.
 - Under a rule by income, a partner who earned nothing bears nothing. If neither earned anything, the month is split evenly.
 - One partner's mark doesn't stop the month from changing, and can't be withdrawn.
 - If a month can't be split at its second mark, the refusal asks for the missing income. But if an entry was added since the first mark, or another expense's shares have changed, it asks for that mark again.
+- What's unpaid for a final month stays owed.
 - A final month refuses new expenses and settle-ups. Date a forgotten one in an open month.
 - The giver bears a gift toward a lasting purchase, and the other partner owns that stake.
+- A new rule moves the stakes in a purchase whose category and month it covers: whoever bears more of the cost gets that much more stake. To keep the stakes, leave the category out.
 - Stakes are counted at cost. There's no depreciation or resale.
 - Names of partners, categories and assets are compared without regard to case, spacing or invisible characters. In a journal, a category with a no-break or other unusual space inside it is refused.
 - A journal's lines may end with LF, CR LF, CR or any other of Unicode's line breaks.
 - An amount, in a journal or after `--limit`, has at most two decimal places, and no exponent, thousands separator or currency sign. A category can't be just a number or a currency sign.
 - There's one currency, and amounts can't be negative, so enter a partly refunded expense at what it finally cost. A ledger refuses an entry that would take its total past 2^63 - 1 cents.
+- A plan's limit caps the extra, on top of the debtor's own share.
 - A plan expects the monthly average of each category, rounded down, over the twelve months that end with the latest everyday expense, or over all of them if there are fewer. Gifts and lasting purchases are left out.
 - A plan's forecast supposes that the partner who is owed pays the bills, and so bears any odd cent.
-- A plan starts by default in the month after the last that has an expense, a settle-up or both marks. It's refused if it would include a final month, or one whose entries have already moved the balance.
+- A plan starts by default in the month after the last that has an expense, a settle-up or both marks. It can't start partway through a month, so it's refused if it would include a final month, or one whose entries have already moved the balance.
 - A month of a plan repays no more than the other partner's usual share, so a plan pauses while that's nothing. It's refused if it wouldn't end by the year 9999.
