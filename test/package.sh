@@ -20,9 +20,11 @@ END
 # The rest of what README.md offers can be called from there too, and its failures caught.
 cat > src/main.tests <<'END'
 import couple/resplit/catch_up { NeverClears }
+import couple/resplit/ledger { StaleMark }
 import couple/resplit/preview { Preview }
 import couple/resplit/shares { Partner, Ratio, Shares }
 import couple/resplit/stakes
+import couple/resplit/terms { Mention }
 
 test "a car is resplit" {
   from = YearMonth { year: 9999, month: 11 }
@@ -40,6 +42,13 @@ test "a car is resplit" {
   start = YearMonth { year: 9999, month: 12 }
   expect catch_up.plan(shown.changed, debt, 5, start, Map()) fails NeverClears {}
 
+  book.mark_final(from, :second)
+  named: List<Mention> = [Mention("transport"), Mention("Rnet")]
+  book.apply(:agreement(Agreement { ..agreement, scope: :only(named) }))
+  expect book.mark_final(from, :first) fails StaleMark { partner: :second, .. }
+  expect Preview(book, []).unused_categories == [Mention("Rnet")]
+
+  book.mark_final(from, :second)
   for partner in Partner.all { book.mark_final(from, partner) }
   expect book.add_expense(car) fails :month_is_final(_)
 }
