@@ -1,16 +1,18 @@
 # Notes
 
 ## Open questions about the spec
-None.
+- An adopted plan names a settle-up only for the current month, as the ticket says. So none is named for a month with no entry yet, or once an entry is dated in a later month, such as rent paid ahead. If that month falls short, the plan may end later than it said. Should the command take the month to finish as an option? For now, hand over the row's Extra less its Repaid, dated in that month.
 
 ## Rules that must always hold
 1. Our two shares of an expense add up to it exactly, in cents, and neither is negative.
 2. A gift is never reopened: whoever received it never owes a cent for it.
-3. A month becomes final only with the entries and shares that both of us marked. It then never changes, whatever we enter afterward.
+3. A month becomes final only with the entries and shares that both of us marked. Those then never change, whatever we enter afterward. Its row in an adopted plan may.
 4. The balance is what one of us has paid, settle-ups included, beyond their own shares. No cent is lost or counted twice.
 5. Our stakes in a lasting purchase add up to what it cost.
 6. Following a plan never costs more than the limit extra in a month, whatever we spend and whoever pays.
-7. Following a plan leaves us exactly even at its end, whatever we spend and whoever pays: not a cent short, a cent over or a month late.
+7. Following a plan leaves us exactly even in the month that it said would clear the debt, whatever we spend in its months and whoever pays: not a cent short, a cent over or a month late. To follow an adopted plan is to make the settle-up that we're told at the end of each month, and change nothing else.
+8. Adopting, changing or pausing a plan never changes a share, a stake or the balance.
+9. No month's Extra is above the limit set for it or above what its payer owes, even after missed months or a resplit.
 
 ## Other rules
 - Until an agreement covers an expense, it's split evenly. Where agreements overlap, the one entered last wins.
@@ -31,7 +33,16 @@ None.
 - An amount, in a journal or after `--limit`, has at most two decimal places, and no exponent, thousands separator or currency sign. A category can't be just a number or a currency sign.
 - There's one currency, and amounts can't be negative, so enter a partly refunded expense at what it finally cost. A ledger refuses an entry that would take its total past 2^63 - 1 cents.
 - A plan's limit caps the extra, on top of the debtor's own share.
-- A plan expects the monthly average of each category, rounded down, over the twelve months that end with the latest everyday expense, or over all of them if there are fewer. Gifts and lasting purchases are left out.
-- A plan's forecast supposes that the partner who is owed pays the bills, and so bears any odd cent.
-- A plan starts by default in the month after the last that has an expense, a settle-up or both marks. It can't start partway through a month, so it's refused if it would include a final month, or one whose entries have already moved the balance.
-- A month of a plan repays no more than the other partner's usual share, so a plan pauses while that's nothing. It's refused if it wouldn't end by the year 9999.
+- A `--limit` plan ignores an adopted one, and is printed last.
+- A `--limit` plan expects the monthly average of each category, rounded down, over the twelve months that end with the latest everyday expense, or over all of them if there are fewer. Gifts and lasting purchases are left out.
+- A `--limit` plan's forecast supposes that the partner who is owed pays the bills, and so bears any odd cent.
+- A `--limit` plan starts by default in the month after the last that has an expense, a settle-up or both marks. It can't start partway through a month, so it's refused if it would include a final month, or one whose entries have already moved the balance.
+- A month of a `--limit` plan repays no more than the other partner's usual share, so it pauses while that's nothing. It's refused if it wouldn't end by the year 9999.
+- A `plan` line adopts a plan from its month on, in place of all earlier lines. A limit of 0 pauses. It needs no everyday spending, and its first month may already have entries.
+- A `plan` line is over for good at the first of its months that its payer begins owing nothing. That month has no row, and a new debt doesn't revive the line.
+- A `plan` line is refused if its month or a later one is final, and the refusal names the earliest. It can't follow `resplit`, and doesn't outdate a mark.
+- In an adopted plan, Owed is what the payer owes for all earlier months, after any resplit. Extra is the smaller of that and the limit. Repaid is how far the month's entries lowered the payer's debt, and can be negative.
+- The current month is the last that has an expense, a settle-up or both marks. Earlier months count as they really went, even empty ones. So does the current month, if it's final or has no row. Otherwise it's supposed to repay just its Extra, as every later month is.
+- After the current month, an adopted plan shows no Repaid and leaves out paused months.
+- If the current month is open and has a row, we're told the settle-up that would make its Repaid equal its Extra, which may go either way.
+- An adopted plan "leaves" an amount unpaid if its last line isn't over by 9999-12, and that line's payer would still owe afterward. That's no error. Otherwise it "ends with" its last row, even if something is owed that no line covers, or has "nothing to repay" if it has no row.
