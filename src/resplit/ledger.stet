@@ -2,6 +2,7 @@
 pub module
 
 import time { Date, YearMonth }
+import ./adopted { PlanLine }
 import ./budget { Budget }
 import ./expenses { Category, Expense }
 import ./incomes { NoIncome }
@@ -100,6 +101,7 @@ pub type Ledger {
   terms: Terms,
   pages: Map<YearMonth, Page>,
   turnover: Money,  // The total of all entries. While it fits, so does every sum in a statement.
+  pub readonly plan_lines: List<PlanLine>,  // In the order in which they were adopted.
 }
   // No method, present or future, changes a final month.
   claim every method {
@@ -114,8 +116,9 @@ pub type Ledger {
         and (old self).settle_ups_in(month).is_prefix_of(@settle_ups_in(month))
     }
   }
-  // Only `apply` changes the terms, and only `mark_final` marks a month.
+  // Only `apply` changes the terms, only `adopt` the plan, and only `mark_final` marks a month.
   claim every method except [apply] { identical(@terms, old @terms) }
+  claim every method except [adopt] { @plan_lines == old @plan_lines }
   claim every method except [mark_final] {
     every month: YearMonth { @has_same_marks(old self, month) }
   }
@@ -126,8 +129,9 @@ pub type Ledger {
 
 pub fn Ledger.new() -> Ledger {
   claim result.pages.is_empty() and identical(result.terms, Terms())
+  claim result.plan_lines.is_empty()
 
-  Ledger { terms: Terms(), pages: Map(), turnover: 0 }
+  Ledger { terms: Terms(), pages: Map(), turnover: 0, plan_lines: [] }
 }
 
 pub spec fn Ledger.expenses_in(self, month: YearMonth) -> [Expense] {
@@ -232,7 +236,9 @@ fn open_entries(edit pages: Map<YearMonth, Page>, month: YearMonth) -> edit Entr
 
 // Whether this is the `earlier` ledger, with just `changes` applied to it in order.
 pub spec fn Ledger.follows_from(self, earlier: Ledger, changes: [Change]) -> Bool {
-  identical(@pages, earlier.pages) and @terms.follows_from(earlier.terms, changes)
+  identical(@pages, earlier.pages)
+    and @plan_lines == earlier.plan_lines
+    and @terms.follows_from(earlier.terms, changes)
 }
 
 pub spec fn Ledger.current_terms(self) -> Terms { @terms }
@@ -252,6 +258,31 @@ pub fn Ledger.apply(edit self, change: Change) {
   }
 
   @terms.apply(change)
+}
+
+// Adopts, changes or pauses a catch-up plan. It's refused if the line's month or a later one is
+// final, and the refusal names the earliest.
+pub fn Ledger.adopt(edit self, line: PlanLine) fails Refusal {
+  claim succeeds == every month, _ in @pages { month < line.from or not @is_final(month) }
+  claim if fails {
+    fails Refusal.month_is_final(_) and identical(self, old self)
+  }
+
+  claim if fails Refusal.month_is_final(named) {
+    line.from <= named and @is_final(named) and every month: YearMonth {
+      if line.from <= month < named { not @is_final(month) }
+    }
+  }
+
+  claim if succeeds { @plan_lines == old @plan_lines + [line] }
+
+  // No entry, share or mark changes, so neither does a stake or the balance.
+  claim identical(@pages, old @pages)
+  claim every stated: Statement { @matches(stated) == (old self).matches(stated) }
+
+  final_months = @pages.keys().filter(month => month >= line.from and @is_final(month))
+  if final_months.min() is some(earliest) { fail Refusal.month_is_final(earliest) }
+  @plan_lines.push(line)
 }
 
 // Once both partners have marked a month, it's fixed. The second mark fails with StaleMark if the

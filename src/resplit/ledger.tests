@@ -1,6 +1,6 @@
 import ./expenses { Category }
 import ./incomes { NoIncome }
-import ./samples { as_gift, by_income, day, earns, even_year, month_of, spent }
+import ./samples { as_gift, by_income, day, earns, even_year, month_of, repays, spent }
 import ./shares { Ratio }
 import ./statement { Debt }
 import ./terms { Agreement, Mention, Rule }
@@ -142,6 +142,34 @@ test "while an income is missing, only a new entry makes a mark stale" {
   expect ledger.mark_final(january, :second) fails NoIncome { .. }
   ledger.add_expense(spent("2025-01-02", :first, 8, "tea"))
   expect ledger.mark_final(january, :second) fails StaleMark { .. }
+}
+
+test "a plan line is refused by the earliest final month that it would cover" {
+  var ledger = even_year()
+  for month in ["2025-09", "2025-02", "2025-05"] { ledger.both_mark(month) }
+  from = each("2025-03", "2025-05")
+  expect ledger.adopt(repays(:first, from, 400)) fails :month_is_final(YearMonth {
+    year: 2025,
+    month: 5,
+  })
+
+  expect ledger.plan_lines.is_empty()
+
+  ledger.adopt(repays(:first, "2025-10", 400))
+  expect ledger.plan_lines == [repays(:first, "2025-10", 400)]
+}
+
+test "a plan line changes no figure, and doesn't outdate a mark" {
+  june = month_of("2025-06")
+  var ledger = even_year()
+  ledger.apply(by_income("2025-01"))
+  ledger.mark_final(june, :first)
+  before = ledger.statement()
+  ledger.adopt(repays(each(Partner.all), "2025-06", each(0, 400)))
+  expect ledger.statement() == before
+
+  ledger.mark_final(june, :second)
+  expect ledger.is_final(june)
 }
 
 test "a forecast splits each category by its own rule" {

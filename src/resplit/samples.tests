@@ -1,5 +1,6 @@
 // Short ways for tests to write their data.
 import time { Date, YearMonth }
+import ./adopted { PlanLine }
 import ./expenses { Category, Expense }
 import ./incomes { Income }
 import ./ledger { Ledger }
@@ -26,6 +27,10 @@ pub fn earns(partner: Partner, from: Str, monthly: Amount) -> Change {
 
 pub fn by_income(from: Str) -> Change {
   :agreement(Agreement { rule: :by_income, from: month_of(from) })
+}
+
+pub fn repays(payer: Partner, from: Str, limit: Amount) -> PlanLine {
+  PlanLine { from: month_of(from), payer, limit }
 }
 
 // They earn 6,000 and 4,000. Through 2025 the first paid a rent of 2,000, and was handed half of
