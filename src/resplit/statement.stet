@@ -74,14 +74,17 @@ pub fn Month.owed_by(self, partner: Partner) -> Balance {
 // Every month that has an entry or a mark, earliest first.
 pub data Statement { months: List<Month> }
 
-// The month after the last that has an expense, a settle-up or both marks. It's none if there's no
-// such month, or the calendar ends there.
-pub fn Statement.next_month(self) -> YearMonth? {
-  last = try @months.last_where(month => {
+// The last month that has an expense, a settle-up or both marks.
+pub fn Statement.current_month(self) -> read Month? {
+  @months.last_where(month => {
     month.is_final or not month.lines.is_empty() or not month.settle_ups.is_empty()
   })
+}
 
-  last.month.plus_months(1)
+// The month after the current one. It's none if there's no such month, or the calendar ends there.
+pub fn Statement.next_month(self) -> YearMonth? {
+  current = try @current_month()
+  current.month.plus_months(1)
 }
 
 pub fn Statement.owed_by(self, partner: Partner) -> Balance {
