@@ -3,7 +3,7 @@ pub module
 
 import time { YearMonth }
 import ./shares { Amount, Money, Partner }
-import ./statement { Statement }
+import ./statement { SettleUp, Statement }
 
 // From the month `from`, `payer` repays what they owe, with at most `limit` extra in a month. A
 // limit of 0 pauses. A line replaces all earlier ones from its month on.
@@ -18,7 +18,19 @@ pub data Row {
   repaid: Money?,  // How far its entries lowered their debt. It's none after the current month.
 }
 
-pub data Progress { rows: List<Row> = [] }
+// What would make a month's `repaid` equal its `extra`. The settle-up is dated on its last day.
+pub type Finish = on_plan(YearMonth) | settle(SettleUp)
+
+pub type Ending =
+  | unpaid(Amount)        // The last line isn't over when the calendar ends, and this is left.
+  | ends_with(YearMonth)  // The month of the last row.
+  | nothing_to_repay
+
+pub data Progress {
+  rows: List<Row> = [],
+  finish: Finish? = none,  // For the current month, if it's open and has a row.
+  ending: Ending = :nothing_to_repay,
+}
 
 const end_of_calendar: YearMonth = YearMonth { year: 9999, month: 12 }
 
@@ -37,6 +49,18 @@ fn movements(statement: Statement) -> Map<YearMonth, Money> {
   moved
 }
 
+// `due` is how much more `payer` has to repay in `month`. It's negative if they've repaid too much.
+fn finish_month(month: YearMonth, payer: Partner, due: Money) -> Finish {
+  if due == 0 { return :on_plan(month) }
+  settler = if due > 0 { payer } else { payer.other() }
+  :settle(SettleUp { date: month.last_day(), payer: settler, amount: due.abs() })
+}
+
+fn ending(rows: [Row], left: Money) -> Ending {
+  if left > 0 { return :unpaid(left) }
+  if rows.last() is some(last) { :ends_with(last.month) } else { :nothing_to_repay }
+}
+
 // How the plan stands, given a ledger's `plan_lines` and its statement. It's none if there's no
 // line.
 pub fn progress(lines: [PlanLine], statement: Statement) -> Progress? {
@@ -45,7 +69,7 @@ pub fn progress(lines: [PlanLine], statement: Statement) -> Progress? {
   start = lines.map(line => line.from).min() else panic("there's a line")
   moved = movements(statement)
 
-  var rows = List<Row>(), first_owes: Money = 0, is_over = false
+  var rows = List<Row>(), finish: Finish? = none, first_owes: Money = 0, is_over = false
   for split in statement.months {
     if split.month < start { first_owes += split.owed_by(:first).total() }
   }
@@ -73,10 +97,13 @@ pub fn progress(lines: [PlanLine], statement: Statement) -> Progress? {
       repaid: if is_ahead { none } else { repaid },
     })
 
+    is_under_way = month == current.month and not current.is_final
+    if is_under_way { finish = finish_month(month, line.payer, extra - repaid) }
+
     // A month that can still be finished is supposed to repay just its extra.
-    is_supposed = is_ahead or (month == current.month and not current.is_final)
-    first_owes -= as_owed_by(line.payer, if is_supposed { extra } else { repaid })
+    first_owes -= as_owed_by(line.payer, if is_under_way or is_ahead { extra } else { repaid })
   }
 
-  Progress { rows }
+  left: Money = if is_over { 0 } else { as_owed_by(last_line.payer, first_owes) }
+  Progress { ending: ending(rows, left), rows, finish }
 }

@@ -75,3 +75,45 @@ test "a later line can make the other partner the payer" {
   expect figures(book) == ["2025-02 1000 400 1300", "2025-03 300 200 50", "2025-04 100 100 -"]
   expect progress_of(book).rows.map(row => row.payer) == [:first, :second, :second]
 }
+
+test "the settle-up that finishes a month may go either way, and puts it on plan" {
+  (rent_payer, settler, amount) = each(
+    (Partner.second, Partner.first, Amount(1300)),
+    (Partner.first, Partner.second, Amount(500)),
+  )
+  var book = started()
+  book.add_expense(spent("2025-02-01", rent_payer, 1800, "rent"))
+  settle_up = SettleUp { date: day("2025-02-28"), payer: settler, amount }
+  expect progress_of(book).finish == :settle(settle_up)
+
+  book.add_settle_up(settle_up)
+  expect progress_of(book).finish == :on_plan(month_of("2025-02"))
+  expect progress_of(book).ending == :ends_with(month_of("2025-04"))
+}
+
+test "there's no month to finish unless the current one is open and has a row" {
+  var book = started()
+  expect progress_of(book).finish is none
+  for partner in Partner.all { book.mark_final(month_of("2025-02"), partner) }
+  expect progress_of(book).finish is none
+}
+
+test "what the calendar has no room for is left unpaid" {
+  var book = started()
+  book.adopt(repays(:first, "2025-02", 0))
+  expect progress_of(book) == Progress { ending: :unpaid(1000) }
+  book.adopt(repays(:first, "9999-11", 499.99))
+  expect progress_of(book).ending == :unpaid(0.02)
+  book.adopt(repays(:first, "9999-11", 500))
+  expect progress_of(book).ending == :ends_with(month_of("9999-12"))
+
+  for partner in Partner.all { book.mark_final(month_of("9999-12"), partner) }
+  expect progress_of(book).ending == :unpaid(1000)
+}
+
+test "a line that's over leaves nothing unpaid, whatever is owed later" {
+  var book = started()
+  book.add_settle_up(SettleUp { date: day("2025-02-10"), payer: :first, amount: 1000 })
+  book.add_expense(spent("2025-03-01", :second, 2000, "rent"))
+  expect progress_of(book).ending == :ends_with(month_of("2025-02"))
+}
