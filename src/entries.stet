@@ -1,6 +1,7 @@
 // Reads one line of a journal. README.md describes the format.
 import time { Date, YearMonth }
 import unicode
+import ./resplit/adopted { PlanLine }
 import ./resplit/expenses { Category, Expense }
 import ./resplit/incomes { Income }
 import ./resplit/shares { Amount, Money, Partner, Ratio }
@@ -19,6 +20,7 @@ pub type Entry =
   | settle_up(SettleUp)
   | mark_final(YearMonth, Partner)
   | change(Change)
+  | plan(PlanLine)
   | resplit
 
 // What's wrong with a line, in words for the person who wrote it.
@@ -63,9 +65,15 @@ pub fn read_entry(words: [Str], names: Names) -> Entry {
     ["agree", ..] => reject("expected: agree MONTH[..MONTH] RULE [CATEGORY...]")
     ["final", month, who] => :mark_final(read_month(month), read_partner(who, names))
     ["final", ..] => reject("expected: final MONTH NAME")
+    ["plan", month, who, limit] => :plan(PlanLine {
+      from: read_month(month),
+      payer: read_partner(who, names),
+      limit: read_amount(limit),
+    })
+    ["plan", ..] => reject("expected: plan MONTH PAYER MONTHLY-LIMIT")
     ["resplit"] => :resplit
     ["resplit", ..] => reject("expected nothing after resplit")
-    else => reject("expected spend, buy, gift, settle, income, agree, final or resplit")
+    else => reject("expected spend, buy, gift, settle, income, agree, final, plan or resplit")
   }
 }
 

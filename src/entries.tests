@@ -1,4 +1,4 @@
-import ./resplit/samples { as_gift, bought, by_income, day, earns, month_of, spent }
+import ./resplit/samples { as_gift, bought, by_income, day, earns, month_of, repays, spent }
 
 fn entry(line: Str) -> Entry {
   read_entry(words_of(line), Names { first: "Ann", second: "Ben" })
@@ -22,6 +22,7 @@ test "the other entries are read" {
     == :settle_up(SettleUp { date: day("2025-01-02"), payer: :second, amount: 5 })
   expect entry("income 2025-01-02 Ann 0") == :change(earns(:first, "2025-01-02", 0))
   expect entry("final 2025-01 Ben") == :mark_final(month_of("2025-01"), :second)
+  expect entry("plan 2025-02 ben 12.50") == :plan(repays(:second, "2025-02", 12.50))
   expect entry("agree 2025-01 by-income") == :change(by_income("2025-01"))
   expect entry("agree 2025-01..2025-06 70:30 rent food") == :change(:agreement(Agreement {
     rule: :fixed(Ratio { first: 70, second: 30 }),
@@ -73,6 +74,7 @@ test "however a remark is spaced, its line means the same or is refused" {
     "agree 2025-01 9:1",
     "agree 2025-01 9:1 rent",
     "final 2025-01 Ben",
+    "plan 2025-02 Ann 400",
     "resplit",
   )
   mark = "{each(" ", "", "\u{a0}")}{each("#", "##")}{each(" ", "", "\u{a0}")}"

@@ -17,6 +17,7 @@ pub fn parse(text: Str) -> Journal {
       and Ledger.add_expense never failed
       and Ledger.add_settle_up never failed
       and Ledger.mark_final never failed
+      and Ledger.adopt never failed
   }
 
   plain = text.trim_prefix("\u{feff}").replace("\r\n", "\n")
@@ -62,6 +63,7 @@ fn Journal.record(edit self, entry: Entry) {
     :settle_up(settle_up) => @ledger.add_settle_up(settle_up)
     :mark_final(month, partner) => @ledger.mark_final(month, partner)
     :change(change) => @ledger.apply(change)
+    :plan(line) => @ledger.adopt(line)
     :resplit => @proposed = List<Change>()
   }
 }

@@ -6,6 +6,7 @@ import time { YearMonth }
 import ./entries { WrittenAmount }
 import ./journal { Journal }
 import ./report
+import ./resplit/adopted
 import ./resplit/budget { typical_month }
 import ./resplit/catch_up { AlreadyCounted, NeverClears }
 import ./resplit/incomes { NoIncome }
@@ -72,6 +73,10 @@ fn describe(book: Journal, options: Options) -> Text {
   }
 
   sections.push(report.summary(preview, book.names))
+  if adopted.progress(book.ledger.plan_lines, preview.after) is some(progress) {
+    sections.push(report.adopted_plan(progress, book.names))
+  }
+
   if options.limit is some(limit) and preview.after.debt() is some(debt) {
     start = options.from else preview.after.next_month() else fail NeverClears {}
     steps = catch_up.plan(preview.changed, debt, limit.amount, start, typical_month(preview.after))

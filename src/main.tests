@@ -371,3 +371,184 @@ test "a misspelled category is pointed out once, on either side of resplit" with
     ]
   })
 }
+
+// Ann owes 1,000 for January, and repays up to 400 a month from February.
+const started = "spend 2025-01-01 Ben 2000 rent; plan 2025-02 Ann 400"
+
+// The rows and sentences that follow who owes whom, each with single spaces.
+fn adopted_section(lines: Str) -> List<Text> {
+  ran = run_lines(lines)
+  expect ran.exit_code == 0
+  printed = ran.stdout.cut_text(".\n\n").1 else panic("nothing follows who owes whom")
+  printed.lines()
+    .map(line => line.words().list().join(" "))
+    .filter(line => not ["", "Adopted plan", "Month Payer Owed Extra Repaid"].has(line))
+}
+
+test "an adopted plan has a row for each month until the debt is cleared" with scenarios {
+  debt = each("spend 2025-01-01 Ben 2000 rent", "buy 2025-01-01 Ben 2000 transport car")
+  with_tool(() => {
+    expect adopted_section("{debt}; plan 2025-02 Ann 400") == [
+      "2025-02 Ann 1,000.00 400.00 -",
+      "2025-03 Ann 600.00 400.00 -",
+      "2025-04 Ann 200.00 200.00 -",
+      "The plan ends with 2025-04.",
+    ]
+
+    expect run_lines("{debt}; plan 2025-02 Ben 400").stdout
+      == run_lines(debt).stdout + "\nThe plan has nothing to repay.\n"
+  })
+}
+
+test "an adopted plan says how to finish the current month" with scenarios {
+  expected = """
+    Ann owes Ben 700.00.
+
+    Adopted plan
+    Month    Payer      Owed   Extra  Repaid
+    2025-02  Ann    1,000.00  400.00  300.00
+    2025-03  Ann      600.00  400.00       -
+    2025-04  Ann      200.00  200.00       -
+
+    To finish 2025-02, Ann hands Ben 100.00.
+    The plan ends with 2025-04.
+
+    """
+  without_food = "{started}; spend 2025-02-01 Ann 1800 rent; gift spend 2025-02-14 Ann 60 flowers"
+  with_food = "{without_food}; spend 2025-02-20 Ben 1200.01 food"
+  with_tool(() => {
+    expect run_lines(with_food).stdout.ends_with(expected)
+    for (lines, repaid, told) in [
+      (without_food, "900.00", "To finish 2025-02, Ben hands Ann 500.00."),
+      ("{with_food}; settle 2025-02-28 Ann 100", "400.00", "2025-02 is on plan."),
+    ] {
+      expect adopted_section(lines) == [
+        "2025-02 Ann 1,000.00 400.00 {repaid}",
+        "2025-03 Ann 600.00 400.00 -",
+        "2025-04 Ann 200.00 200.00 -",
+        told,
+        "The plan ends with 2025-04.",
+      ]
+    }
+  })
+}
+
+test "what a month fell short by is still owed" with scenarios {
+  with_tool(() => {
+    expect adopted_section("{started}; spend 2025-03-01 Ben 500 rent; settle 2025-04-10 Ann 50")
+      == [
+        "2025-02 Ann 1,000.00 400.00 0.00",
+        "2025-03 Ann 1,000.00 400.00 -250.00",
+        "2025-04 Ann 1,250.00 400.00 50.00",
+        "2025-05 Ann 850.00 400.00 -",
+        "2025-06 Ann 450.00 400.00 -",
+        "2025-07 Ann 50.00 50.00 -",
+        "To finish 2025-04, Ann hands Ben 350.00.",
+        "The plan ends with 2025-07.",
+      ]
+  })
+}
+
+test "a later plan line pauses, resumes or replaces the earlier ones" with scenarios {
+  paused = "{started}; plan 2025-03 Ann 0"
+  resumed = "{paused}; plan 2025-06 Ann 500"
+  with_tool(() => {
+    expect adopted_section(paused)
+      == ["2025-02 Ann 1,000.00 400.00 -", "The plan leaves 600.00 unpaid."]
+    expect adopted_section(resumed) == [
+      "2025-02 Ann 1,000.00 400.00 -",
+      "2025-06 Ann 600.00 500.00 -",
+      "2025-07 Ann 100.00 100.00 -",
+      "The plan ends with 2025-07.",
+    ]
+
+    expect adopted_section("{resumed}; plan 2025-02 Ann 1000")
+      == ["2025-02 Ann 1,000.00 1,000.00 -", "The plan ends with 2025-02."]
+  })
+}
+
+test "a new debt doesn't revive a plan line, but a new line takes it on" with scenarios {
+  lines = "{started}; settle 2025-02-10 Ann 1100; spend 2025-03-01 Ben 2000 rent; "
+    + "spend 2025-04-01 Ben 100 food"
+  with_tool(() => {
+    expect run_lines(lines).stdout.contains("\nAnn owes Ben 950.00.\n")
+    expect adopted_section(lines)
+      == ["2025-02 Ann 1,000.00 400.00 1,100.00", "The plan ends with 2025-02."]
+    expect adopted_section("{lines}; plan 2025-04 Ann 600") == [
+      "2025-02 Ann 1,000.00 400.00 1,100.00",
+      "2025-04 Ann 900.00 600.00 -50.00",
+      "2025-05 Ann 300.00 300.00 -",
+      "To finish 2025-04, Ann hands Ben 650.00.",
+      "The plan ends with 2025-05.",
+    ]
+  })
+}
+
+test "a resplit lengthens an adopted plan, or does away with it" with scenarios {
+  lines = "{started}; settle 2025-02-28 Ann 400; resplit; agree 2025-01"
+  with_tool(() => {
+    expect adopted_section("{lines} 3:1") == [
+      "2025-02 Ann 1,500.00 400.00 400.00",
+      "2025-03 Ann 1,100.00 400.00 -",
+      "2025-04 Ann 700.00 400.00 -",
+      "2025-05 Ann 300.00 300.00 -",
+      "2025-02 is on plan.",
+      "The plan ends with 2025-05.",
+    ]
+
+    expect run_lines("{lines} 0:1").stdout
+      .ends_with("\nBen owes Ann 400.00.\n\nThe plan has nothing to repay.\n")
+  })
+}
+
+test "a final month counts as it went, and no later plan line can cover it" with scenarios {
+  marked = "{started}; settle 2025-02-28 Ann 150; final 2025-02 Ann"
+  with_tool(() => {
+    expect adopted_section("{marked}; final 2025-02 Ben") == [
+      "2025-02 Ann 1,000.00 400.00 150.00",
+      "2025-03 Ann 850.00 400.00 -",
+      "2025-04 Ann 450.00 400.00 -",
+      "2025-05 Ann 50.00 50.00 -",
+      "The plan ends with 2025-05.",
+    ]
+
+    expect run_lines("{marked}; final 2025-02 Ben; plan 2025-01 Ann 100") == CommandResult {
+      exit_code: 1,
+      stderr: "resplit: line 7: both partners have marked 2025-02 final\n",
+    }
+
+    between_marks = "{marked}; plan 2025-02 Ann 500; final 2025-02 Ben"
+    expect run_lines(between_marks).stdout.lines()[3].ends_with(" final")
+    expect adopted_section(between_marks) == [
+      "2025-02 Ann 1,000.00 500.00 150.00",
+      "2025-03 Ann 850.00 500.00 -",
+      "2025-04 Ann 350.00 350.00 -",
+      "The plan ends with 2025-04.",
+    ]
+  })
+}
+
+test "a bad plan line is refused with its number" with scenarios {
+  (lines, complaint) = each(
+    ("plan 2025-02 400", "line 4: expected: plan MONTH PAYER MONTHLY-LIMIT"),
+    ("plan 2025-02 Cy 400", "line 4: Cy is neither Ann nor Ben"),
+    ("plan 2025-02 Ann -5", "line 4: an amount can't be negative"),
+    ("plan 2025-02 Ann 1.200", "line 4: 1.200 has more than two decimal places"),
+    ("plan 2025-02..2025-04 Ann 400", "line 4: 2025-02..2025-04 isn't a month like 2025-01"),
+    ("resplit; plan 2025-02 Ann 400", "line 5: only income and agree lines can follow resplit"),
+  )
+  with_tool(() => {
+    expect run_lines("{started}; {lines}")
+      == CommandResult { exit_code: 1, stderr: "resplit: {complaint}\n" }
+  })
+}
+
+test "a forecast ignores an adopted plan, and is printed after it" with scenarios {
+  rent = "spend 2025-01-01 Ben 2000 rent"
+  options = each("--limit 300", "--limit 300 --from 2025-06")
+  with_tool(() => {
+    forecast = run_lines(rent, options).stdout.trim_prefix(run_lines(rent).stdout)
+    expect forecast.starts_with("\nCatch-up plan: Ann pays extra for 4 months\n")
+    expect run_lines(started, options).stdout == run_lines(started).stdout + forecast
+  })
+}

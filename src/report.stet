@@ -2,6 +2,7 @@
 import printf
 import unicode { Align }
 import ./entries { Names }
+import ./resplit/adopted { Ending, Finish, Progress, Row }
 import ./resplit/catch_up { Step }
 import ./resplit/expenses { Expense }
 import ./resplit/preview { Preview }
@@ -145,4 +146,37 @@ pub fn plan(steps: [Step], debtor: Partner, names: Names) -> Text {
   instruction = "Each month, {name} pays the Extra on top of their share of what's really spent. "
     + "The split shown is a forecast."
   "{titled_table(title, rows)}\n{sentence(instruction)}"
+}
+
+pub fn adopted_plan(progress: Progress, names: Names) -> Text {
+  var text = ""
+  if not progress.rows.is_empty() { text.add("{adopted_months(progress.rows, names)}\n") }
+  if progress.finish is some(finish) { text.add(how_to_finish(finish, names)) }
+  text + how_it_ends(progress.ending)
+}
+
+fn adopted_months(planned: [Row], names: Names) -> Text {
+  var rows: List<List<Text>> = [["Month", "Payer", "Owed", "Extra", "Repaid"]]
+  for row in planned {
+    repaid = row.repaid.map(money) else "-"
+    rows.push(["{row.month}", names.of(row.payer), money(row.owed), money(row.extra), repaid])
+  }
+
+  titled_table("Adopted plan", rows, text_columns: 2)
+}
+
+fn how_to_finish(finish: Finish, names: Names) -> Text {
+  sentence(match finish {
+    :on_plan(month) => "{month} is on plan."
+    :settle(due) => "To finish {due.date.year_month()}, {names.of(due.payer)} hands "
+      + "{names.of(due.payer.other())} {money(due.amount)}."
+  })
+}
+
+fn how_it_ends(ending: Ending) -> Text {
+  sentence(match ending {
+    :unpaid(left) => "The plan leaves {money(left)} unpaid."
+    :ends_with(month) => "The plan ends with {month}."
+    :nothing_to_repay => "The plan has nothing to repay."
+  })
 }
