@@ -1,5 +1,6 @@
 // These tests run the real main on a simulated machine.
 import server/scenarios { CommandResult, run_command, write_file }
+import ./resplit/samples { month_of }
 import ./resplit/shares { Money }
 
 const two_months = """
@@ -550,5 +551,60 @@ test "a forecast ignores an adopted plan, and is printed after it" with scenario
     forecast = run_lines(rent, options).stdout.trim_prefix(run_lines(rent).stdout)
     expect forecast.starts_with("\nCatch-up plan: Ann pays extra for 4 months\n")
     expect run_lines(started, options).stdout == run_lines(started).stdout + forecast
+  })
+}
+
+// The settle-up that a section's sentence asks for, as a line of the journal.
+fn settle_as_told(section: [Text]) -> Text {
+  told = section[section.size - 2]
+  if told.ends_with(" is on plan.") { return "" }
+  plain = told.replace(",", "").trim_suffix(".")
+  ["To", "finish", month, giver, "hands", _, amount] =
+    plain.words().list() else panic("there's no settle-up to make")
+  "; settle {month}-28 {giver} {amount}"
+}
+
+type Bill = spend | buy | gift
+
+test "making each settle-up that we're told ends even, in the month that the plan said" (
+  debt: Cents,
+  limits: (LimitCents, LimitCents),
+  is_ann_debtor: Bool,
+  is_paused: Bool,
+  marks_final: Bool,
+  bills: List<(Bool, Cents, Bill)>,
+) with scenarios {
+  (debtor, other) = if is_ann_debtor { ("Ann", "Ben") } else { ("Ben", "Ann") }
+  var lines = "agree 2025-01 2:1; settle 2025-01-01 {other} {Money.units(debt)}; "
+    + "plan 2025-02 {debtor} {Money.units(limits.0)}"
+  if debt > limits.0 {
+    if is_paused { lines.add("; plan 2025-03 {debtor} 0") }
+    lines.add("; plan 2025-04 {debtor} {Money.units(limits.1)}")
+  }
+
+  with_tool(() => {
+    promise = adopted_section(lines).last() else panic("there's a plan")
+    end = month_of(promise.trim_prefix("The plan ends with ").trim_suffix("."))
+    months = month_of("2025-02").through(end)
+    for at, month in months {
+      expect not run_lines(lines).stdout.contains(" are even.")
+
+      // A month is current only once it has an entry.
+      lines.add("; spend {month}-01 Ann 0.01 tea")
+      for index, (is_anns, cents, bill) in bills {
+        if index % months.size != at { continue }
+        verb = if bill is :gift { "gift spend" } else { bill.name }
+        payer = if is_anns { "Ann" } else { "Ben" }
+        lines.add("; {verb} {month}-02 {payer} {Money.units(cents)} home things")
+      }
+
+      section = adopted_section(lines)
+      expect section.last() == promise
+      lines.add(settle_as_told(section))
+      if marks_final { lines.add("; final {month} Ann; final {month} Ben") }
+    }
+
+    expect run_lines(lines).stdout.contains("\nAnn and Ben are even.\n")
+    expect adopted_section(lines).last() == promise
   })
 }

@@ -1,0 +1,160 @@
+// Compares the printed adopted plan with a slow model of its rules, which counts in whole units and
+// calls none of the library's code. It's all in the year 9999, so that the calendar's end is near.
+import ./entries { Mistake }
+import ./journal
+import ./report
+import ./resplit/adopted
+import ./resplit/preview { Preview }
+
+type Who = ann | ben
+
+// Amounts are small, so that a debt often equals a limit or is cleared exactly.
+type Units = Int where 0 <= it <= 6
+type MonthNumber = Int where 1 <= it <= 8
+
+type Event =
+  | spend(MonthNumber, Who, quarter: Units)
+  | settle(MonthNumber, Who, Units)
+  | both_mark(MonthNumber)
+  | plan(MonthNumber, Who, Units)
+
+fn Event.month(self) -> Int {
+  match self {
+    :spend(month, _, _) | :settle(month, _, _) | :both_mark(month) | :plan(month, _, _) => month
+  }
+}
+
+fn Who.other(self) -> Who {
+  if self is :ann { :ben } else { :ann }
+}
+
+// The model's eight months are May to December.
+fn written(month: Int) -> Text { "9999-{(month + 4).zero_pad(2)}" }
+
+fn Event.text(self) -> Text {
+  month = written(@month())
+  match self {
+    :spend(_, who, quarter) => "spend {month}-01 {who} {4 * quarter} rent\n"
+    :settle(_, who, units) => "settle {month}-01 {who} {units}\n"
+    :both_mark(_) => "final {month} ann\nfinal {month} ben\n"
+    :plan(_, who, limit) => "plan {month} {who} {limit}\n"
+  }
+}
+
+// A resplit gives Ann three quarters of each open month.
+fn really_repaid(events: [Event], is_resplit: Bool, month: Int, payer: Who) -> Int {
+  anns_quarters = if is_resplit and not events.has(:both_mark(month)) { 3 } else { 2 }
+  events.filter(event => event.month() == month).sum(event => {
+    (who, for_other) = match event {
+      :spend(_, :ann, quarter) => (Who.ann, quarter * (4 - anns_quarters))
+      :spend(_, :ben, quarter) => (Who.ben, quarter * anns_quarters)
+      :settle(_, settler, units) => (settler, Int(units))
+      else => return 0
+    }
+
+    if who == payer { for_other } else { -for_other }
+  })
+}
+
+fn model_section(events: [Event], is_resplit: Bool) -> List<Text> {
+  // Each line writes itself over the earlier ones, from its month on.
+  var covering = Map<Int, (Int, Who, Int)>()
+  for at, event in events {
+    :plan(from, payer, limit) = event else continue
+    for month in Int(from)..=8 { covering[month] = (at, payer, limit) }
+  }
+
+  (last_line, last_payer, _) = covering.get(8) else return []
+  current =
+    events.filter(event => event is not :plan(_, _, _)).map(each => each.month()).max() else 0
+
+  // What each month counts as having repaid, and for whom.
+  var counted = List<(Who, Int)>(), over = Set<Int>()
+  var rows = List<Text>(), sentences = List<Text>(), last_row = 0
+  for month in 1..=8 {
+    counted.push((:ann, really_repaid(events, is_resplit, month, :ann)))
+    (line, payer, limit) = covering.get(month) else continue
+    owed = owed_after(counted[..month - 1], payer)
+    if owed <= 0 { over.add(line) }
+    if over.has(line) { continue }
+
+    (extra, repaid) = (min(owed, limit), really_repaid(events, is_resplit, month, payer))
+    is_open_now = month == current and not events.has(:both_mark(month))
+    if is_open_now or month > current { counted[month - 1] = (payer, extra) }
+    if is_open_now { sentences.push(told(month, payer, extra - repaid)) }
+    if month > current and limit == 0 { continue }
+
+    shown = if month > current { "-" } else { "{repaid}.00" }
+    rows.push("{written(month)} {payer} {owed}.00 {extra}.00 {shown}")
+    last_row = month
+  }
+
+  left = owed_after(counted, last_payer)
+  sentences.push(
+    if left > 0 and not over.has(last_line) {
+      "The plan leaves {left}.00 unpaid."
+    } else if last_row > 0 {
+      "The plan ends with {written(last_row)}."
+    } else {
+      "The plan has nothing to repay."
+    }
+  )
+
+  if rows.is_empty() { return sentences }
+  heading: List<Text> = ["Adopted plan", "Month Payer Owed Extra Repaid"]
+  heading + rows + [""] + sentences
+}
+
+fn owed_after(counted: [(Who, Int)], payer: Who) -> Int {
+  counted.sum(((who, repaid)) => if who == payer { -repaid } else { repaid })
+}
+
+fn told(month: Int, payer: Who, due: Int) -> Text {
+  if due == 0 { return "{written(month)} is on plan." }
+  giver = if due > 0 { payer } else { payer.other() }
+  "To finish {written(month)}, {giver} hands {giver.other()} {due.abs()}.00."
+}
+
+// The lines of the section, each with single spaces.
+fn printed_section(text: Str) -> List<Text> {
+  book = journal.parse(text)
+  after = Preview(book.ledger, book.proposed else []).after
+  progress = adopted.progress(book.ledger.plan_lines, after) else return []
+  report.adopted_plan(progress, book.names).lines().map(line => line.words().list().join(" "))
+}
+
+// The earliest final month that refuses `event`.
+fn refusing_month(past: [Event], event: Event) -> Int? {
+  finals = past.filter(done => done is :both_mark(_)).map(done => done.month())
+  match event {
+    :plan(from, _, _) => finals.filter(month => month >= from).min()
+    :spend(when, _, _) | :settle(when, _, _) => finals.first_where(month => month == when)
+    :both_mark(_) => none
+  }
+}
+
+test "the printed plan agrees with the model after every event" (
+  opening: (Who, Units, Units),
+  generated: List<Event>,
+  is_resplit: Bool,
+) {
+  (debtor, quarter, limit) = opening
+  debt_and_plan: List<Event> = [:spend(1, debtor.other(), quarter), :plan(2, debtor, limit)]
+  proposed = if is_resplit { "resplit\nagree 9999-01 3:1" } else { "" }
+  var past = List<Event>(), text = "partners ann ben\n"
+  for event in debt_and_plan + generated {
+    if refusing_month(past, event) is some(month) {
+      message = "line {text.count("\n") + 1}: both partners have marked {written(month)} final"
+      _ = journal.parse(text + event.text()) catch Mistake(mistake) {
+        expect mistake.message == message
+        continue
+      }
+
+      panic("the line wasn't refused")
+    }
+
+    past.push(event)
+    text.add(event.text())
+    expect printed_section(text + proposed) == model_section(past, is_resplit)
+  }
+}
