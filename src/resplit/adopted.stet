@@ -3,7 +3,7 @@ pub module
 
 import time { YearMonth }
 import ./shares { Amount, Money, Partner }
-import ./statement { SettleUp, Statement }
+import ./statement { SettleUp, Statement, shortfall, shortfalls_cancel }
 
 // From the month `from`, `payer` repays what they owe, with at most `limit` extra in a month. A
 // limit of 0 pauses. A line replaces all earlier ones from its month on.
@@ -34,6 +34,77 @@ pub data Progress {
 
 const end_of_calendar: YearMonth = YearMonth { year: 9999, month: 12 }
 
+// Whether `lines[at]` has begun by `month`, and no later line has replaced it.
+pub spec fn covers(lines: [PlanLine], at: Int, month: YearMonth) -> Bool {
+  0 <= at < lines.size
+    and lines[at].from <= month
+    and every later in at + 1..lines.size { lines[later].from > month }
+}
+
+// The cents by which the entries for `month` lower what `partner` owes.
+pub spec fn repaid_in(statement: Statement, month: YearMonth, partner: Partner) -> Int {
+  -statement.months.sum(split => if split.month == month { shortfall(split, partner) } else { 0 })
+}
+
+// Numbers the months in order, so that a claim can name the one after the calendar's last.
+pub spec fn number(month: YearMonth) -> Int { 12 * month.year + month.month }
+
+// The cents that `partner` owes for the entries of all months before the one numbered `end`.
+pub spec fn owed_before(statement: Statement, end: Int, partner: Partner) -> Int {
+  statement.months.sum(split => if number(split.month) < end {
+    shortfall(split, partner)
+  } else {
+    0
+  })
+}
+
+// Whether `month` is after the current one, or is the current one and still open.
+pub spec fn is_unfinished(statement: Statement, month: YearMonth) -> Bool {
+  current = statement.current_month() else return true
+  month > current.month or (month == current.month and not current.is_final)
+}
+
+// The cents that `partner` has yet to hand over, for the month of `row` to repay just its extra.
+pub spec fn still_due(statement: Statement, row: Row, partner: Partner) -> Int {
+  if not is_unfinished(statement, row.month) { return 0 }
+  due = row.extra.units - repaid_in(statement, row.month, row.payer)
+  if partner == row.payer { due } else { -due }
+}
+
+// The cents that `partner` would owe before the month numbered `end`, if the unfinished months
+// among `rows` repaid just their extras.
+pub spec fn would_owe(statement: Statement, rows: [Row], end: Int, partner: Partner) -> Int {
+  owed_before(statement, end, partner) - rows.sum(row => still_due(statement, row, partner))
+}
+
+proof fn month_adds_its_entries(statement: Statement, month: YearMonth) {
+  claim owed_before(statement, number(month) + 1, :first)
+    == owed_before(statement, number(month), :first) - repaid_in(statement, month, :first)
+}
+
+proof fn repayments_cancel(statement: Statement, month: YearMonth) {
+  claim repaid_in(statement, month, :first) + repaid_in(statement, month, :second) == 0
+
+  prove every split in statement.months {
+    shortfall(split, :first) + shortfall(split, :second) == 0
+  } by {
+    shortfalls_cancel(split)
+  }
+}
+
+proof fn debts_cancel(statement: Statement, rows: [Row], end: Int) {
+  claim would_owe(statement, rows, end, :first) + would_owe(statement, rows, end, :second) == 0
+
+  prove every split in statement.months {
+    shortfall(split, :first) + shortfall(split, :second) == 0
+  } by {
+    shortfalls_cancel(split)
+  }
+
+  prove owed_before(statement, end, :first) + owed_before(statement, end, :second) == 0
+  prove rows.sum(row => still_due(statement, row, :first) + still_due(statement, row, :second)) == 0
+}
+
 // Turns an amount that the first partner owes into what `partner` owes, or back.
 fn as_owed_by(partner: Partner, amount: Money) -> Money {
   if partner is :first { amount } else { -amount }
@@ -41,12 +112,28 @@ fn as_owed_by(partner: Partner, amount: Money) -> Money {
 
 // What each month's entries add to the first partner's debt.
 fn movements(statement: Statement) -> Map<YearMonth, Money> {
+  claim every month: YearMonth {
+    (result.get(month) else 0).units == -repaid_in(statement, month, :first)
+  }
+
   var moved = Map<YearMonth, Money>()
   for split in statement.months {
     moved.get_or_insert(split.month, 0) += split.owed_by(:first).total()
   }
 
   moved
+}
+
+// What the first partner owes when `start` begins.
+fn opening_debt(statement: Statement, start: YearMonth) -> Money {
+  claim result.units == owed_before(statement, number(start), :first)
+
+  var owed: Money = 0
+  for split in statement.months {
+    if split.month < start { owed += split.owed_by(:first).total() }
+  }
+
+  owed
 }
 
 // `due` is how much more `payer` has to repay in `month`. It's negative if they've repaid too much.
@@ -64,17 +151,51 @@ fn ending(rows: [Row], left: Money) -> Ending {
 // How the plan stands, given a ledger's `plan_lines` and its statement. It's none if there's no
 // line.
 pub fn progress(lines: [PlanLine], statement: Statement) -> Progress? {
+  spec rows_of = result?.rows else []
+
+  claim (result is none) == lines.is_empty()
+
+  // No extra is above the limit set for its month, or above what its payer owes.
+  claim every row in rows_of { row.owed > 0 and row.extra <= row.owed }
+  claim every row in rows_of {
+    every at, line in lines {
+      if covers(lines, at, row.month) {
+        row.payer == line.payer and row.extra == min(row.owed, line.limit)
+      }
+    }
+  }
+
+  claim every row in rows_of {
+    if row.repaid is some(repaid) { repaid.units == repaid_in(statement, row.month, row.payer) }
+  }
+
+  claim every at, row in rows_of {
+    row.owed.units == would_owe(statement, rows_of[..at], number(row.month), row.payer)
+  }
+
   last_line = try lines.last()
   current = statement.current_month() else return Progress {}
   start = lines.map(line => line.from).min() else panic("there's a line")
   moved = movements(statement)
 
-  var rows = List<Row>(), finish: Finish? = none, first_owes: Money = 0, is_over = false
-  for split in statement.months {
-    if split.month < start { first_owes += split.owed_by(:first).total() }
-  }
+  var rows = List<Row>(), finish: Finish? = none
+  var first_owes = opening_debt(statement, start), is_over = false
+  for passed in 0..start.months_until(end_of_calendar) + 1 {
+    invariant first_owes.units == would_owe(statement, rows, number(start) + passed, :first)
+    invariant every at, row in rows {
+      row.owed.units == would_owe(statement, rows[..at], number(row.month), row.payer)
+    }
 
-  for month in start.through(end_of_calendar) {
+    invariant every row in rows {
+      if row.repaid is some(repaid) { repaid.units == repaid_in(statement, row.month, row.payer) }
+    }
+
+    month = start.plus_months(passed) else panic("it's within the calendar")
+    prove number(month) == number(start) + passed
+    proof month_adds_its_entries(statement, month)
+    proof repayments_cancel(statement, month)
+    proof debts_cancel(statement, rows, number(month))
+
     line = lines.last_where(each => each.from <= month) else panic("a line begins at the start")
     owed = as_owed_by(line.payer, first_owes)
     is_over = owed <= 0 or (is_over and line.from < month)
@@ -104,6 +225,6 @@ pub fn progress(lines: [PlanLine], statement: Statement) -> Progress? {
     first_owes -= as_owed_by(line.payer, if is_under_way or is_ahead { extra } else { repaid })
   }
 
-  left: Money = if is_over { 0 } else { as_owed_by(last_line.payer, first_owes) }
-  Progress { ending: ending(rows, left), rows, finish }
+  // If the last line is over, the loop stopped at a month that its payer began owing nothing.
+  Progress { ending: ending(rows, as_owed_by(last_line.payer, first_owes)), rows, finish }
 }
