@@ -77,6 +77,17 @@ pub spec fn would_owe(statement: Statement, rows: [Row], end: Int, partner: Part
   owed_before(statement, end, partner) - rows.sum(row => still_due(statement, row, partner))
 }
 
+// Whether making the settle-up in `finish`, if any, has the month of `row` repay just its extra.
+pub spec fn finishes(finish: Finish, row: Row) -> Bool {
+  repaid = row.repaid else return false
+  match finish {
+    :on_plan(month) => month == row.month and repaid.units == row.extra.units
+    :settle(due) => due.date.year_month() == row.month
+      and due.amount > 0
+      and repaid.units - due.owed_by(row.payer).units == row.extra.units
+  }
+}
+
 proof fn month_adds_its_entries(statement: Statement, month: YearMonth) {
   claim owed_before(statement, number(month) + 1, :first)
     == owed_before(statement, number(month), :first) - repaid_in(statement, month, :first)
@@ -93,6 +104,7 @@ proof fn repayments_cancel(statement: Statement, month: YearMonth) {
 }
 
 proof fn debts_cancel(statement: Statement, rows: [Row], end: Int) {
+  about would_owe(statement, rows, end, :second)
   claim would_owe(statement, rows, end, :first) + would_owe(statement, rows, end, :second) == 0
 
   prove every split in statement.months {
@@ -173,6 +185,50 @@ pub fn progress(lines: [PlanLine], statement: Statement) -> Progress? {
     row.owed.units == would_owe(statement, rows_of[..at], number(row.month), row.payer)
   }
 
+  claim every at in 1..rows_of.size { rows_of[at - 1].month < rows_of[at].month }
+  claim every row in rows_of {
+    statement.current_month() is some(now) and (row.repaid is none) == (row.month > now.month)
+  }
+
+  // A settle-up is named just if the current month is open and has a row, and it puts that on plan.
+  claim every row in rows_of {
+    if row.repaid is not none and is_unfinished(statement, row.month) {
+      result?.finish is some(told) and finishes(told, row)
+    }
+  }
+
+  claim if result?.finish is not none {
+    any row in rows_of {
+      row.repaid is not none and is_unfinished(statement, row.month)
+    }
+  }
+
+  claim if result is some(found) {
+    match found.ending {
+      :unpaid(left) => left > 0
+        and left.units == would_owe(
+          statement,
+          found.rows,
+          number(end_of_calendar) + 1,
+          lines[lines.size - 1].payer,
+        )
+      :ends_with(month) => found.rows.last()?.month == month
+      :nothing_to_repay => found.rows.is_empty()
+    }
+  }
+
+  // If the plan ends under its last line, in a month yet to be finished, following it ends even.
+  claim if result?.ending is some(:ends_with(month)) {
+    if lines.last() is some(latest)
+        and latest.from <= month
+        and latest.limit > 0
+        and is_unfinished(statement, month) {
+      every partner: Partner {
+        would_owe(statement, rows_of, number(month) + 1, partner) == 0
+      }
+    }
+  }
+
   last_line = try lines.last()
   current = statement.current_month() else return Progress {}
   start = lines.map(line => line.from).min() else panic("there's a line")
@@ -188,6 +244,22 @@ pub fn progress(lines: [PlanLine], statement: Statement) -> Progress? {
 
     invariant every row in rows {
       if row.repaid is some(repaid) { repaid.units == repaid_in(statement, row.month, row.payer) }
+    }
+
+    invariant every row in rows { number(row.month) < number(start) + passed }
+    invariant every row in rows {
+      if row.month == current.month and not current.is_final {
+        finish is some(told) and finishes(told, row)
+      }
+    }
+
+    invariant if number(last_line.from) < number(start) + passed { not is_over }
+
+    // Until the last line is over, each of its months has a row, and none repays too much.
+    invariant if last_line.limit > 0 and number(last_line.from) < number(start) + passed {
+      rows.last() is some(row)
+        and number(row.month) + 1 == number(start) + passed
+        and if is_unfinished(statement, row.month) { as_owed_by(last_line.payer, first_owes) >= 0 }
     }
 
     month = start.plus_months(passed) else panic("it's within the calendar")

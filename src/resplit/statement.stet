@@ -74,8 +74,19 @@ pub fn Month.owed_by(self, partner: Partner) -> Balance {
 // Every month that has an entry or a mark, earliest first.
 pub data Statement { months: List<Month> }
 
+pub spec fn is_blank(month: Month) -> Bool {
+  month.lines.size == 0 and month.settle_ups.size == 0 and not month.is_final
+}
+
 // The last month that has an expense, a settle-up or both marks.
 pub fn Statement.current_month(self) -> read Month? {
+  claim match result {
+    none => every month in @months { is_blank(month) }
+    some(current) => not is_blank(current) and any at, month in @months {
+      month == current and every later in @months[at + 1..] { is_blank(later) }
+    }
+  }
+
   @months.last_where(month => {
     month.is_final or not month.lines.is_empty() or not month.settle_ups.is_empty()
   })
