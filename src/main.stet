@@ -46,7 +46,19 @@ fn describe(book: Journal, options: Options) -> Text {
     identical(given, book.ledger) and changes == (book.proposed else [])
   }
 
-  // A plan is for the debt after the resplit, under the new terms and the limit that was asked for.
+  // An adopted plan is followed on the figures after the resplit, and is never left out.
+  claim before adopted.progress(lines, stated) {
+    lines == book.ledger.plan_lines and any Preview.new returned shown { stated == shown.after }
+  }
+
+  claim before report.adopted_plan(printed, _) {
+    any adopted.progress returned found { found == printed }
+  }
+
+  claim if succeeds and not book.ledger.plan_lines.is_empty() { report.adopted_plan called }
+
+  // A forecast is for the debt after the resplit, under the new terms and the limit that was asked
+  // for.
   claim before catch_up.plan(given, owed, most, first_month, _) {
     options.limit?.amount == most
       and (options.from is none or options.from == first_month)
@@ -61,7 +73,7 @@ fn describe(book: Journal, options: Options) -> Text {
     }
   }
 
-  // A plan that was asked for is left out only if they're even.
+  // A forecast that was asked for is left out only if they're even.
   claim if succeeds and options.limit is not none {
     report.plan called or any Preview.new returned shown { shown.after.debt() is none }
   }

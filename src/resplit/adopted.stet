@@ -34,11 +34,9 @@ pub data Progress {
 
 const end_of_calendar: YearMonth = YearMonth { year: 9999, month: 12 }
 
-// Whether `lines[at]` has begun by `month`, and no later line has replaced it.
-pub spec fn covers(lines: [PlanLine], at: Int, month: YearMonth) -> Bool {
-  0 <= at < lines.size
-    and lines[at].from <= month
-    and every later in at + 1..lines.size { lines[later].from > month }
+// The line that has begun by `month`, and that no later one has replaced.
+pub spec fn line_in(lines: [PlanLine], month: YearMonth) -> PlanLine? {
+  lines.last_where(line => line.from <= month)
 }
 
 // The cents by which the entries for `month` lower what `partner` owes.
@@ -75,6 +73,32 @@ pub spec fn still_due(statement: Statement, row: Row, partner: Partner) -> Int {
 // among `rows` repaid just their extras.
 pub spec fn would_owe(statement: Statement, rows: [Row], end: Int, partner: Partner) -> Int {
   owed_before(statement, end, partner) - rows.sum(row => still_due(statement, row, partner))
+}
+
+// Whether `line` gets as far as `month`, which is its first or else comes straight after `done`.
+pub spec fn reaches(line: PlanLine, done: [Row], month: YearMonth) -> Bool {
+  line.from == month or (done.last() is some(row) and number(row.month) + 1 == number(month))
+}
+
+// Whether `month` has no row, and falls just before `rows[at]`.
+pub spec fn is_gap(rows: [Row], at: Int, month: YearMonth) -> Bool {
+  0 <= at <= rows.size
+    and (at == 0 or rows[at - 1].month < month)
+    and (at == rows.size or month < rows[at].month)
+}
+
+// Whether `month` rightly has no row, after the rows in `done`.
+pub spec fn may_skip(
+  lines: [PlanLine],
+  statement: Statement,
+  done: [Row],
+  month: YearMonth,
+) -> Bool {
+  line = line_in(lines, month) else return true
+  current = statement.current_month() else return true
+  not reaches(line, done, month)
+    or (line.limit == 0 and month > current.month)
+    or would_owe(statement, done, number(month), line.payer) <= 0
 }
 
 // Whether making the settle-up in `finish`, if any, has the month of `row` repay just its extra.
@@ -170,11 +194,9 @@ pub fn progress(lines: [PlanLine], statement: Statement) -> Progress? {
   // No extra is above the limit set for its month, or above what its payer owes.
   claim every row in rows_of { row.owed > 0 and row.extra <= row.owed }
   claim every row in rows_of {
-    every at, line in lines {
-      if covers(lines, at, row.month) {
-        row.payer == line.payer and row.extra == min(row.owed, line.limit)
-      }
-    }
+    line_in(lines, row.month) is some(line)
+      and row.payer == line.payer
+      and row.extra == min(row.owed, line.limit)
   }
 
   claim every row in rows_of {
@@ -188,6 +210,18 @@ pub fn progress(lines: [PlanLine], statement: Statement) -> Progress? {
   claim every at in 1..rows_of.size { rows_of[at - 1].month < rows_of[at].month }
   claim every row in rows_of {
     statement.current_month() is some(now) and (row.repaid is none) == (row.month > now.month)
+  }
+
+  // A line's rows run unbroken from its month, so one that's over is never revived.
+  claim every at, row in rows_of {
+    line_in(lines, row.month) is some(line) and reaches(line, rows_of[..at], row.month)
+  }
+
+  // They stop only for a pause after the current month, or once its payer owes nothing.
+  claim every at in 0..=rows_of.size {
+    every month: YearMonth {
+      if is_gap(rows_of, at, month) { may_skip(lines, statement, rows_of[..at], month) }
+    }
   }
 
   // A settle-up is named just if the current month is open and has a row, and it puts that on plan.
@@ -254,6 +288,25 @@ pub fn progress(lines: [PlanLine], statement: Statement) -> Progress? {
     }
 
     invariant if number(last_line.from) < number(start) + passed { not is_over }
+
+    invariant every at, row in rows {
+      line_in(lines, row.month) is some(its) and reaches(its, rows[..at], row.month)
+    }
+
+    invariant every at in 0..=rows.size {
+      every earlier: YearMonth {
+        if number(earlier) < number(start) + passed and is_gap(rows, at, earlier) {
+          may_skip(lines, statement, rows[..at], earlier)
+        }
+      }
+    }
+
+    // The month before has a row unless its line was over, or it was left out as paused.
+    invariant passed == 0
+      or (start.plus_months(passed - 1) is some(previous)
+        and line_in(lines, previous) is some(its)
+        and (rows.last()?.month == previous)
+          == (not is_over and not (its.limit == 0 and previous > current.month)))
 
     // Until the last line is over, each of its months has a row, and none repays too much.
     invariant if last_line.limit > 0 and number(last_line.from) < number(start) + passed {
