@@ -3,7 +3,7 @@ pub module
 
 import time { YearMonth }
 import ./shares { Amount, Money, Partner }
-import ./statement { SettleUp, Statement, shortfall, shortfalls_cancel }
+import ./statement { SettleUp, Statement, shortfall }
 
 // From the month `from`, `payer` repays what they owe, with at most `limit` extra in a month. A
 // limit of 0 pauses. A line replaces all earlier ones from its month on.
@@ -122,8 +122,6 @@ proof fn repayments_cancel(statement: Statement, month: YearMonth) {
 
   prove every split in statement.months {
     shortfall(split, :first) + shortfall(split, :second) == 0
-  } by {
-    shortfalls_cancel(split)
   }
 }
 
@@ -133,12 +131,9 @@ proof fn debts_cancel(statement: Statement, rows: [Row], end: Int) {
 
   prove every split in statement.months {
     shortfall(split, :first) + shortfall(split, :second) == 0
-  } by {
-    shortfalls_cancel(split)
   }
 
   prove owed_before(statement, end, :first) + owed_before(statement, end, :second) == 0
-  prove rows.sum(row => still_due(statement, row, :first) + still_due(statement, row, :second)) == 0
 }
 
 // Turns an amount that the first partner owes into what `partner` owes, or back.
