@@ -134,11 +134,30 @@ test "nothing overflows when the entries add up to the most that's allowed" (
   report = summary_of("{text}agree 2025-01 {was}\nresplit\nagree 2025-01 {now}")
   parts = ["Money consumed", "Stakes", "Settle-ups"].map(label => figures(report, label))
   expect figures(report, "Balance") == [0, 1, 2].map(column => parts.sum(row => row[column]))
+
+  // With no real limit, the settle-up for February is the whole balance.
+  plan_line = "plan 2025-02 {name(last.1)} {written(Int.max_value())}"
+  book = journal.parse("partners Ann Ben\n{text}agree 2025-01 {now}\n{plan_line}")
+  stated = book.ledger.statement()
+  if adopted.progress(book.ledger.plan_lines, stated)?.finish is some(:settle(due)) {
+    expect stated.debt()?.debtor == due.payer and stated.debt()?.amount == due.amount
+  }
 }
 
 test "a journal can't send control characters to the terminal" {
   report = summary_of("buy 2025-01-01 Ann 1 home \u{1b}[2J\nresplit\nagree 2025-01 1:2 \u{1b}[2J")
   expect not report.contains("\u{1b}")
+}
+
+test "nor can the names in an adopted plan" {
+  (ann, ben) = ("Ann\u{1b}[2J", "Ben\u{1b}[2J")
+  book = journal.parse(
+    "partners {ann} {ben}\nsettle 2025-01-01 {ben} 9\nsettle 2025-02-01 {ben} 1\n"
+      + "plan 2025-02 {ann} 5"
+  )
+  progress = adopted.progress(book.ledger.plan_lines, book.ledger.statement()) else panic("no plan")
+  printed = adopted_plan(progress, book.names)
+  expect printed.contains("To finish") and not printed.contains("\u{1b}")
 }
 
 // Every space and invisible character of Unicode's first plane, but for its line breaks.

@@ -26,6 +26,14 @@ tail -n 3 out | head -n 1 | grep -Eq '^2024-04 .* 300\.00 +0\.00$'
 tail -n 1 out | grep -q '^Each month, Ann pays the Extra on top of their share'
 test "$(grep -c ' final$' out)" = 480
 
+# An adopted plan of a cent a month has a row for every month that's left in the calendar. By the
+# current month Ann owes 239 times 150, and the 95,761 from then on each repay their cent.
+awk '$0 == "resplit" { print "plan 2000-02 Ann 0.01" } { print }' journal > adopted
+"$PROGRAM" adopted > out
+test "$(grep -c '^[0-9-]*  Ann ' out)" = 95999
+grep -qx 'To finish 2019-12, Ann hands Ben 150.01.' out
+tail -n 1 out | grep -qx 'The plan leaves 34,892.39 unpaid.'
+
 # A report that couldn't be written isn't taken for a success.
 if [ -c /dev/full ]; then
   status=0

@@ -19,6 +19,7 @@ END
 
 # The rest of what README.md offers can be called from there too, and its failures caught.
 cat > src/main.tests <<'END'
+import couple/resplit/adopted { PlanLine, Progress, Row }
 import couple/resplit/catch_up { NeverClears }
 import couple/resplit/ledger { StaleMark }
 import couple/resplit/preview { Preview }
@@ -51,6 +52,28 @@ test "a car is resplit" {
   book.mark_final(from, :second)
   for partner in Partner.all { book.mark_final(from, partner) }
   expect book.add_expense(car) fails :month_is_final(_)
+}
+
+test "an adopted plan gives the figures that the command prints" {
+  [january, february, march, april] = [1, 2, 3, 4].map(month => YearMonth { year: 2025, month })
+    else panic("there are four")
+  (date, category) = (february.first_day(), Category("home"))
+  var book = Ledger()
+  book.add_expense(Expense { date: january.first_day(), payer: :second, amount: 2000, category })
+  book.adopt(PlanLine { from: february, payer: :first, limit: 400 })
+  book.add_expense(Expense { date, payer: :first, amount: 1800, category })
+  book.add_expense(Expense { date, payer: :first, amount: 60, category, is_gift: true })
+  book.add_expense(Expense { date, payer: :second, amount: 1200.01, category })
+
+  expect adopted.progress(book.plan_lines, book.statement()) == Progress {
+    rows: [
+      Row { month: february, payer: :first, owed: 1000, extra: 400, repaid: 300 },
+      Row { month: march, payer: :first, owed: 600, extra: 400, repaid: none },
+      Row { month: april, payer: :first, owed: 200, extra: 200, repaid: none },
+    ],
+    finish: :settle(SettleUp { date: february.last_day(), payer: :first, amount: 100 }),
+    ending: :ends_with(april),
+  }
 }
 END
 stet test
