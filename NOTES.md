@@ -33,16 +33,13 @@
 - An amount, in a journal or after `--limit`, has at most two decimal places, and no exponent, thousands separator or currency sign. A category can't be just a number or a currency sign.
 - There's one currency, and amounts can't be negative, so enter a partly refunded expense at what it finally cost. A ledger refuses an entry that would take its total past 2^63 - 1 cents.
 - A plan's limit caps the extra, on top of the debtor's own share.
-- A `--limit` plan ignores an adopted one, and is printed last.
 - A `--limit` plan expects the monthly average of each category, rounded down, over the twelve months that end with the latest everyday expense, or over all of them if there are fewer. Gifts and lasting purchases are left out.
 - A `--limit` plan's forecast supposes that the partner who is owed pays the bills, and so bears any odd cent.
 - A `--limit` plan starts by default in the month after the last that has an expense, a settle-up or both marks. It can't start partway through a month, so it's refused if it would include a final month, or one whose entries have already moved the balance.
 - A month of a `--limit` plan repays no more than the other partner's usual share, so it pauses while that's nothing. It's refused if it wouldn't end by the year 9999.
-- A `plan` line adopts a plan from its month on, in place of all earlier lines. A limit of 0 pauses. It needs no everyday spending, and its first month may already have entries.
-- A `plan` line is over for good at the first of its months that its payer begins owing nothing. That month has no row, and a new debt doesn't revive the line.
-- A `plan` line is refused if its month or a later one is final, and the refusal names the earliest. It can't follow `resplit`, and doesn't outdate a mark.
-- In an adopted plan, Owed is what the payer owes for all earlier months, after any resplit. Extra is the smaller of that and the limit. Repaid is how far the month's entries lowered the payer's debt, and can be negative.
-- The current month is the last that has an expense, a settle-up or both marks. Earlier months count as they really went, even empty ones. So does the current month, if it's final or has no row. Otherwise it's supposed to repay just its Extra, as every later month is.
-- After the current month, an adopted plan shows no Repaid and leaves out paused months.
-- If the current month is open and has a row, we're told the settle-up that would make its Repaid equal its Extra, which may go either way.
+- An adopted plan needs no everyday spending, and the other partner's share doesn't cap its Extra. Its first month may already have entries.
+- The month in which a `plan` line is over has no row. That holds for a paused line too, and for one whose payer owes nothing when it begins.
+- A `plan` line doesn't outdate a mark.
+- A current month that has no row counts as it really went. So spending before a plan begins can move its end.
+- A paused month has a row up to the current month, and none after it. While it's current and open, we're told the settle-up that keeps the debt as it was.
 - An adopted plan "leaves" an amount unpaid if its last line isn't over by 9999-12, and that line's payer would still owe afterward. That's no error. Otherwise it "ends with" its last row, even if something is owed that no line covers, or has "nothing to repay" if it has no row.

@@ -1,6 +1,6 @@
 # resplit
 
-A library that reworks a couple's past shared spending when they change their splitting rule or correct an income. It gives each month's shares, their stakes in lasting purchases, the balance between them, and a temporary split that clears it. A small command drives it from a text file.
+A library that reworks a couple's past shared spending when they change their splitting rule or correct an income. It gives each month's shares, their stakes in lasting purchases, the balance between them, and a temporary split that clears it. Once they adopt a plan, it says who hands over what each month. A small command drives it from a text file.
 
 ## Run it
 
@@ -31,7 +31,7 @@ After a table of the months, that prints:
 
     Each month, Ann pays the Extra on top of their share of what's really spent. The split shown is a forecast.
 
-`--limit` asks for the plan, and is the most that whoever owes will pay in a month beyond their usual share. `--from 2026-03` chooses its first month, and `--expenses` lists each expense's shares. The command changes no file. It exits with 1 for a mistake in the journal or a plan that can't work, 2 for a bad option or an unreadable file, and 3 if output was lost.
+`--limit` asks for this forecast of a plan, and is the most that whoever owes will pay in a month beyond their usual share. `--from 2026-03` chooses its first month, and `--expenses` lists each expense's shares. The command changes no file. It exits with 1 for a mistake in the journal or a forecast that can't work, 2 for a bad option or an unreadable file, and 3 if output was lost.
 
 ## The journal
 
@@ -45,6 +45,7 @@ After a table of the months, that prints:
 | `settle 2025-06-30 Ben 3500` | Ben handed Ann this much. |
 | `agree 2025-01 by-income rent groceries` | A rule from that month on, or for a range such as `2025-01..2025-06`. It's `evenly`, `by-income` or a ratio such as `60:40`, in the order of the partners. With no categories, it covers all. |
 | `final 2025-01 Ann` | Ann marks the month final. |
+| `plan 2026-01 Ann 400` | From that month Ann repays what she owes, with at most 400 extra a month. See "Following an adopted plan". |
 | `resplit` | Only `agree` and `income` lines can follow. The report compares before and after them. Delete this line once you've both accepted them, and carry on. |
 | `# a remark` | A comment, on its own line or at the end of one, where the `#` needs a space on each side. A purchase's name can have a `#` only before a digit, as in `flat #2`. |
 
@@ -54,7 +55,41 @@ A mark covers the month as it stood then. The second partner's mark is refused i
 
 A category that an agreement names and no expense has may be misspelled, so the report has a note for it, in the order and spelling of its first mention. It isn't an error.
 
-To follow a plan, whoever owes bears their real share of each month plus that month's Extra, by paying bills or by settling up. Record who paid what as usual, dated in that month, and the balance falls by just the Extra. The split's two amounts are only a forecast, which can be off, even by an odd cent. Don't pay by them, or enter them as an agreement.
+To follow a `--limit` forecast, whoever owes bears their real share of each month plus that month's Extra, by paying bills or by settling up. Record who paid what as usual, dated in that month, and the balance falls by just the Extra. The split's two amounts are only a forecast, which can be off, even by an odd cent. Don't pay by them, or enter them as an agreement.
+
+## Following an adopted plan
+
+Ann owes Ben 1,000 for January, and they agree that she'll repay up to 400 a month. They add a `plan` line, and enter February's spending as usual:
+
+    partners Ann Ben
+    spend 2025-01-01 Ben 2000 rent
+    plan 2025-02 Ann 400
+    spend 2025-02-01 Ann 1800 rent
+    gift spend 2025-02-14 Ann 60 flowers
+    spend 2025-02-20 Ben 1200.01 food
+
+At the end of February they run the command, with no option. The report ends:
+
+    Ann owes Ben 700.00.
+
+    Adopted plan
+    Month    Payer      Owed   Extra  Repaid
+    2025-02  Ann    1,000.00  400.00  300.00
+    2025-03  Ann      600.00  400.00       -
+    2025-04  Ann      200.00  200.00       -
+
+    To finish 2025-02, Ann hands Ben 100.00.
+    The plan ends with 2025-04.
+
+- **Owed** is what the payer owes for all earlier months, after any resplit. So a correction lengthens or shortens the plan, and can alter even a final month's row.
+- **Extra** is what they should repay in that month: the smaller of Owed and the limit.
+- **Repaid** is how far that month's bills, lasting purchases and settle-ups lowered their debt. It can be negative. Here Ann paid 900 of Ben's rent, and he paid 600 of her food.
+
+So Ann hands Ben 100, and they add `settle 2025-02-28 Ann 100`, **dated in the month that it finishes** even if it's paid later. The report now says "2025-02 is on plan.", and they can both mark February final. Had Ann repaid more than 400, Ben would have been told to hand the rest back. If they do the same in March and April, they're exactly even.
+
+That sentence is for the *current month*, which is the last that has an expense, a settle-up or both marks, so finish a month before entering anything for the next. In a month with no entry at all, the payer hands over just its Extra. Earlier months count as they really went, so a shortfall is simply still owed. The later rows suppose that each month from the current one repays just its Extra, unless it's already final.
+
+To change the limit or the payer, add another `plan` line, which replaces all earlier ones from its month on. A limit of 0 pauses. A line is refused if its month or a later one is final. It's over for good at the first of its months that its payer begins owing nothing, so a new debt needs a new line. `--limit` and `--from` ignore an adopted plan, and print their forecast last.
 
 ## The library
 
@@ -69,7 +104,9 @@ It's in src/resplit, and does no input or output. [demo/library.stet](demo/libra
 | List the categories that may be misspelled | A preview's `unused_categories`, with or without changes |
 | Get the shares and the balance | `ledger.statement()`, and its `months`, `owed_by(partner)` and `debt()` |
 | Get the stakes | `stakes.assets(statement)` |
-| Plan the catch-up | `catch_up.plan(ledger, debt, limit, start, budget)`, with your own budget or `budget.typical_month(statement)` |
+| Forecast a catch-up | `catch_up.plan(ledger, debt, limit, start, budget)`, with your own budget or `budget.typical_month(statement)` |
+| Adopt, change or pause a plan | `ledger.adopt(PlanLine { from, payer, limit })` |
+| Follow the adopted plan | `adopted.progress(ledger.plan_lines, statement)`, with the ledger's statement or a preview's `after`. It gives the `rows`, the `ending`, and in `finish` any settle-up to pass to `add_settle_up` |
 
 ## What's proved, and what's tested
 
@@ -83,10 +120,14 @@ Proved of the library, for every call that doesn't panic:
 - **The balance** is a partner's shares, less what they paid and what they handed over on the whole. Consumption, stakes and settle-ups each count in their own part of it. What one owes, the other is owed.
 - **Stakes.** Everything that was bought is listed once. A partner's stake is their shares of the payments toward it, except that a gift counts wholly for its receiver. The two stakes add up to its cost.
 - **Previews.** `before` is the statement of the ledger, `changed` is that ledger with each change applied in order, and `after` is the statement of `changed`. Only shares differ between the two, and not those of a gift, of a final month, or of an expense that no change covers. A month's shift is the change in that partner's shares.
-- **The limit.** A plan's usual shares are the budget that it was given, split by the ledger's terms for each month. No month's extra is above the limit. Whichever partner pays that budget, the forecast never gives the debtor more than the limit beyond their share of it, and it gives the other partner less than usual by just the extra.
-- **The end of a plan.** Its extras add up to exactly the debt that it was given, each month says rightly what's still owed, and none follows once that's cleared. If the debtor bears their real share plus the extra in each month, those months cancel that debt exactly, whatever is spent and whoever pays. It includes no final month, and what's already recorded in its months can't take it past the limit or the debt. It's found, and takes as few months as it can, if an unbroken run of months from its start has room for the debt, and each of them is open, has its incomes known and has nothing owed for it yet.
+- **A forecast's limit.** A plan's usual shares are the budget that it was given, split by the ledger's terms for each month. No month's extra is above the limit. Whichever partner pays that budget, the forecast never gives the debtor more than the limit beyond their share of it, and it gives the other partner less than usual by just the extra.
+- **A forecast's end.** Its extras add up to exactly the debt that it was given, each month says rightly what's still owed, and none follows once that's cleared. If the debtor bears their real share plus the extra in each month, those months cancel that debt exactly, whatever is spent and whoever pays. It includes no final month, and what's already recorded in its months can't take it past the limit or the debt. It's found, and takes as few months as it can, if an unbroken run of months from its start has room for the debt, and each of them is open, has its incomes known and has nothing owed for it yet.
+- **Adopting.** A plan line is refused just if its month or a later one is final. The refusal names the earliest, and then nothing changes. Adopting one changes no entry, share or mark, and so no stake or balance.
+- **An adopted plan's rows.** Each has the payer of the line that covers its month, and its Extra is the smaller of that line's limit and its Owed. Owed is the payer's debt for all earlier months, supposing that the current month, if it's open and has a row, and each later row repay just their Extra. Repaid is what the month's entries took off that debt. A line's rows run unbroken from its month, and stop only when it's replaced, when its payer owes nothing, or for a pause after the current month.
+- **Finishing a month.** If the current month is open and has a row, the settle-up that's given is dated in it and makes Repaid equal Extra, or else they're equal already. Otherwise none is given.
+- **An adopted plan's end.** An amount that's left unpaid is what the last line's payer would owe after 9999-12, and a plan that ends names its last row. If that row is under the last line, isn't paused, and is still open or to come, then repaying each Extra from now on leaves the couple exactly even in that month.
 
-Proved of the command: a line that's refused is never skipped, and a plan is made for the debt after the resplit, under the new terms and the `--limit` and `--from` that were given. With `--limit`, it succeeds without making a plan only if they're even.
+Proved of the command: a line that's refused is never skipped, an adopted plan is never left out and uses the figures after the resplit, and a forecast is made for the debt after the resplit, under the new terms and the `--limit` and `--from` that were given. With `--limit`, it succeeds without making a forecast only if they're even.
 
 Where the proofs stop:
 - A plan's forecast is proved against its budget, with one bill for each category. Real spending and its rounding can differ from that.
@@ -94,7 +135,7 @@ Where the proofs stop:
 - That no share is negative and no sum overflows is checked at run time, wherever the compiler hasn't ruled it out. A ledger's total is proved to fit, but a `Statement` that you build by hand has no such limit.
 
 Only tested:
-- Against independent models, on generated histories: the typical month's budget, a plan's default start, the notes about unused categories, and the whole way from a journal's text to the printed balance and stakes.
-- On generated inputs: that following the printed plan leaves the couple even and keeps within the limit, and that the summary doesn't overflow at the largest total.
+- Against independent models, on generated histories: the typical month's budget, a plan's default start, the notes about unused categories, an adopted plan's printed rows and sentences, including which last sentence it gets, and the whole way from a journal's text to the printed balance and stakes.
+- On generated inputs: that following the printed forecast leaves the couple even and keeps within the limit, that an adopted plan keeps naming the same last month and ends even in it as they make each settle-up that's printed, and that neither the summary nor an adopted plan overflows at the largest total.
 - On many combinations: how amounts, remarks, line breaks and invisible characters are read.
-- By examples: use from another project, mistakes in a journal, the budget and default start that the command gives a plan, the exit codes, and the rest of the report, also on sixty years of spending.
+- By examples: use from another project, mistakes in a journal, the budget and default start that the command gives a plan, the exit codes, and the rest of the report, also on sixty years of spending and on a plan that runs to the calendar's end.
