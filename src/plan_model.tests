@@ -31,6 +31,8 @@ fn Who.other(self) -> Who {
 // The model's eight months are May to December.
 fn written(month: Int) -> Text { "9999-{(month + 4).zero_pad(2)}" }
 
+fn figure(units: Int) -> Text { "{units.with_commas()}.00" }
+
 fn Event.text(self) -> Text {
   month = written(@month())
   match self {
@@ -84,15 +86,15 @@ fn model_section(events: [Event], is_resplit: Bool) -> List<Text> {
     if is_open_now { sentences.push(told(month, payer, extra - repaid)) }
     if month > current and limit == 0 { continue }
 
-    shown = if month > current { "-" } else { "{repaid}.00" }
-    rows.push("{written(month)} {payer} {owed}.00 {extra}.00 {shown}")
+    shown = if month > current { "-" } else { figure(repaid) }
+    rows.push("{written(month)} {payer} {figure(owed)} {figure(extra)} {shown}")
     last_row = month
   }
 
   left = owed_after(counted, last_payer)
   sentences.push(
     if left > 0 and not over.has(last_line) {
-      "The plan leaves {left}.00 unpaid."
+      "The plan leaves {figure(left)} unpaid."
     } else if last_row > 0 {
       "The plan ends with {written(last_row)}."
     } else {
@@ -112,7 +114,7 @@ fn owed_after(counted: [(Who, Int)], payer: Who) -> Int {
 fn told(month: Int, payer: Who, due: Int) -> Text {
   if due == 0 { return "{written(month)} is on plan." }
   giver = if due > 0 { payer } else { payer.other() }
-  "To finish {written(month)}, {giver} hands {giver.other()} {due.abs()}.00."
+  "To finish {written(month)}, {giver} hands {giver.other()} {figure(due.abs())}."
 }
 
 // The lines of the section, each with single spaces.
