@@ -1,7 +1,7 @@
 # Notes
 
 ## Open questions about the spec
-- An adopted plan names a settle-up only for the current month, as the ticket says. So none is named for a month with no entry yet, or once an entry is dated in a later month, such as rent paid ahead. If that month falls short, the plan may end later than it said. Should the command take the month to finish as an option? For now, hand over the row's Extra less its Repaid, dated in that month.
+- Can a gift be cancelled? SPEC.md says that gifts are never reopened, and the ticket lets any expense be cancelled. For now it can, by a line that says `cancel gift`, since that moves no balance. But the receiver of a gift toward a purchase loses that stake, and if the giver then enters the same cost as an ordinary expense, it's split like any other.
 
 ## Rules that must always hold
 1. Our two shares of an expense add up to it exactly, in cents, and neither is negative.
@@ -13,6 +13,8 @@
 7. Following a plan leaves us exactly even in the month that it said would clear the debt, whatever we spend in its months and whoever pays: not a cent short, a cent over or a month late. To follow an adopted plan is to make the settle-up that we're told at the end of each month, and change nothing else.
 8. Adopting, changing or pausing a plan never changes a share, a stake or the balance.
 9. No month's Extra is above the limit set for it or above what its payer owes, even after missed months or a resplit.
+10. Once an expense is cancelled, every figure is what it would be had that expense never been entered. Rule 3 comes first: a final month's expense can't be cancelled, and a mark doesn't cover a month that has since lost an expense that it had.
+11. Each cancelling takes back exactly one expense, and one that's refused changes nothing.
 
 ## Other rules
 - Until an agreement covers an expense, it's split evenly. Where agreements overlap, the one entered last wins.
@@ -24,7 +26,10 @@
 - One partner's mark doesn't stop the month from changing, and can't be withdrawn.
 - If a month can't be split at its second mark, the refusal asks for the missing income. But if an entry was added since the first mark, or another expense's shares have changed, it asks for that mark again.
 - What's unpaid for a final month stays owed.
-- A final month refuses new expenses and settle-ups. Date a forgotten one in an open month.
+- A final month refuses new expenses, settle-ups and cancellings. Date a forgotten entry in an open month.
+- A mark covers a month's expenses as they were written, and in their order. So if a marked expense is cancelled and entered again, the mark holds only if the note is spelled the same and the order comes out the same.
+- A month whose last entry is cancelled is still listed if one of us has marked it, like any marked month with no entry.
+- In the library, a purchase can have a note apart from its name. To cancel it, both have to match.
 - The giver bears a gift toward a lasting purchase, and the other partner owns that stake.
 - A new rule moves the stakes in a purchase whose category and month it covers: whoever bears more of the cost gets that much more stake. To keep the stakes, leave the category out.
 - Stakes are counted at cost. There's no depreciation or resale.
@@ -40,6 +45,7 @@
 - An adopted plan needs no everyday spending, and the other partner's share doesn't cap its Extra. Its first month may already have entries.
 - The month in which a `plan` line is over has no row. That holds for a paused line too, and for one whose payer owes nothing when it begins.
 - A `plan` line doesn't outdate a mark.
+- Only the current month is given a settle-up. If an earlier one falls short, the plan may end later than it said.
 - A current month that has no row counts as it really went. So spending before a plan begins can move its end.
 - A paused month has a row up to the current month, and none after it. While it's current and open, we're told the settle-up that keeps the debt as it was.
 - An adopted plan "leaves" an amount unpaid if its last line isn't over by 9999-12, and that line's payer would still owe afterward. That's no error. Otherwise it "ends with" its last row, even if something is owed that no line covers, or has "nothing to repay" if it has no row.
