@@ -20,6 +20,17 @@ pub data Expense {
   note: Text = "",
 }
 
+// Whether the two are the same, with their notes and the names of their assets compared as names.
+pub fn Expense.matches(self, other: Expense) -> Bool {
+  @date == other.date
+    and @payer == other.payer
+    and @amount == other.amount
+    and @category == other.category
+    and @is_gift == other.is_gift
+    and @asset.map(name => name_key(name)) == other.asset.map(name => name_key(name))
+    and name_key(@note) == name_key(other.note)
+}
+
 // An expense, and how much of it each partner bears.
 pub type Line { pub readonly expense: Expense, pub readonly shares: Shares }
   claim @shares.first + @shares.second == @expense.amount

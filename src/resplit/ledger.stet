@@ -26,22 +26,27 @@ pub Refusal is Shown {
 // it again first. The ledger is as it was.
 pub data StaleMark { month: YearMonth, partner: Partner }
 
+// No expense matches the one that was to be cancelled. The ledger is as it was.
+pub data NoSuchExpense {}
+
 // An open month is split anew for each statement, so its shares are never out of date. A final one
 // keeps the shares that it had when it became final.
 type Page = open(Entries) | final(Month)
 
 data Entries { expenses: List<Expense> = [], settle_ups: List<SettleUp> = [], mark: Mark? = none }
 
-// A partner's mark, and the month as it stood then. Entries are only ever added at the end, so it's
-// enough to know how many there were.
+// A partner's mark, and the month as it stood then. Entries are added at the end, so until one is
+// cancelled it's enough to know how many there were.
 data Mark {
   partner: Partner,
   shares: List<Shares?>,  // Those of each expense, or none if an income was missing.
   settle_up_count: Int,
+  expenses: List<Expense>? = none,  // Those that were marked, once the month has had a cancelling.
 }
 
 // An expense that can't be split now doesn't count, since its shares may turn out the same.
-fn Mark.is_outdated_by(self, later: Mark) -> Bool {
+fn Mark.is_outdated_by(self, later: Mark, expenses_now: [Expense]) -> Bool {
+  if @expenses is some(marked) and marked != expenses_now { return true }
   if later.shares.size != @shares.size or later.settle_up_count != @settle_up_count { return true }
   any at, shares in later.shares { shares is not none and shares != @shares[at] }
 }
@@ -89,12 +94,24 @@ fn Entries.split(self, month: YearMonth, terms: Terms) -> Month {
 
 fn Entries.new_mark(self, partner: Partner, month: YearMonth, terms: Terms) -> Mark {
   claim result.partner == partner and result.settle_up_count == @settle_ups.size
-  claim result.shares.size == @expenses.size
+  claim result.shares.size == @expenses.size and result.expenses is none
   claim every at, shares in result.shares { shares == terms.shares_due(month, @expenses[at]) }
 
   month_terms = terms.in_month(month)
   shares = @expenses.map(expense => month_terms.shares(expense))
   Mark { partner, shares, settle_up_count: @settle_ups.size }
+}
+
+fn Entries.remove_expense(edit self, at: Int) {
+  if edit @mark is some(mark) and mark.expenses is none {
+    mark.expenses = copy @expenses[..mark.shares.size]
+  }
+
+  _ = @expenses.remove(at)
+}
+
+fn Entries.is_empty(self) -> Bool {
+  @expenses.is_empty() and @settle_ups.is_empty() and @mark is none
 }
 
 pub type Ledger {
@@ -109,17 +126,21 @@ pub type Ledger {
       if (old self).final_month(month) is some(kept) { @final_month(month) == kept }
     }
   }
-  // Nor does one drop or alter an entry.
-  claim every method {
+  // Nor does one drop or alter an entry, except that an expense can be cancelled.
+  claim every method except [cancel_expense] {
     every month: YearMonth {
       (old self).expenses_in(month).is_prefix_of(@expenses_in(month))
-        and (old self).settle_ups_in(month).is_prefix_of(@settle_ups_in(month))
+    }
+  }
+  claim every method {
+    every month: YearMonth {
+      (old self).settle_ups_in(month).is_prefix_of(@settle_ups_in(month))
     }
   }
   // Only `apply` changes the terms, only `adopt` the plan, and only `mark_final` marks a month.
   claim every method except [apply] { identical(@terms, old @terms) }
   claim every method except [adopt] { @plan_lines == old @plan_lines }
-  claim every method except [mark_final] {
+  claim every method except [mark_final, cancel_expense] {
     every month: YearMonth { @has_same_marks(old self, month) }
   }
   claim every month, page in @pages {
@@ -163,7 +184,13 @@ spec fn Ledger.first_mark(self, month: YearMonth) -> Mark? {
 pub spec fn Ledger.was_marked_in(self, earlier: Ledger, month: YearMonth) -> Bool {
   mark = @first_mark(month) else return false
   (expenses, settle_ups) = (earlier.expenses_in(month), earlier.settle_ups_in(month))
-  expenses.is_prefix_of(@expenses_in(month))
+  has_marked_expenses = if mark.expenses is some(marked) {
+    marked == expenses
+  } else {
+    expenses.is_prefix_of(@expenses_in(month))
+  }
+
+  has_marked_expenses
     and settle_ups.is_prefix_of(@settle_ups_in(month))
     and mark.settle_up_count == settle_ups.size
     and mark.shares.size == expenses.size
@@ -203,6 +230,48 @@ pub fn Ledger.add_expense(edit self, expense: Expense) fails Refusal {
   month = expense.date.year_month()
   @turnover = @turnover_with(month, expense.amount)
   open_entries(edit @pages, month).expenses.push(expense)
+}
+
+// Takes back the last expense entered that matches `expense`, as if it had never been entered. It's
+// refused if the month is final, or else with NoSuchExpense if none matches.
+pub fn Ledger.cancel_expense(edit self, expense: Expense) fails Refusal | NoSuchExpense {
+  spec its_month = expense.date.year_month()
+
+  claim succeeds
+    == (not (old self).is_final(its_month)
+      and any entered in (old self).expenses_in(its_month) { entered.matches(expense) })
+  claim fails Refusal.month_is_final(_) == (old self).is_final(its_month)
+  claim if fails { identical(self, old self) }
+
+  // Just one expense goes, which is the last that matches.
+  claim if succeeds {
+    entered = (old self).expenses_in(its_month)
+    entered.find_last_where(each => each.matches(expense)) is some(last)
+      and @expenses_in(its_month) == entered.without(last)
+  }
+
+  claim every each: YearMonth {
+    each == its_month
+      or (@expenses_in(each) == (old self).expenses_in(each) and @has_same_marks(old self, each))
+  }
+
+  claim every each: YearMonth { @settle_ups_in(each) == (old self).settle_ups_in(each) }
+
+  // A mark stays, and is still for the month as it stood then.
+  claim @marked_by(its_month) == (old self).marked_by(its_month)
+  claim @is_final(its_month) == (old self).is_final(its_month)
+  claim every earlier: Ledger {
+    if (old self).was_marked_in(earlier, its_month) { @was_marked_in(earlier, its_month) }
+  }
+
+  month = expense.date.year_month()
+  if @is_final(month) { fail Refusal.month_is_final(month) }
+  if not @pages.has(month) { fail NoSuchExpense {} }
+  edit entries = open_entries(edit @pages, month)
+  at = entries.expenses.find_last_where(each => each.matches(expense)) else fail NoSuchExpense {}
+  entries.remove_expense(at)
+  if entries.is_empty() { @pages.swap_remove(month) }
+  @turnover -= expense.amount
 }
 
 pub fn Ledger.add_settle_up(edit self, settle_up: SettleUp) fails Refusal {
@@ -345,7 +414,10 @@ pub fn Ledger.mark_final(edit self, month: YearMonth, partner: Partner) fails St
   edit entries = open_entries(edit @pages, month)
   mark = entries.new_mark(partner, month, @terms)
   if entries.mark is some(first) and first.partner != partner {
-    if first.is_outdated_by(mark) { fail StaleMark { month, partner: first.partner } }
+    if first.is_outdated_by(mark, entries.expenses) {
+      fail StaleMark { month, partner: first.partner }
+    }
+
     @pages[month] = :final(Month { ..@month(month), is_final: true })
   } else {
     entries.mark = mark

@@ -1,6 +1,6 @@
 import ./expenses { Category }
 import ./incomes { NoIncome }
-import ./samples { as_gift, by_income, day, earns, even_year, month_of, repays, spent }
+import ./samples { as_gift, bought, by_income, day, earns, even_year, month_of, repays, spent }
 import ./shares { Ratio }
 import ./statement { Debt }
 import ./terms { Agreement, Mention, Rule }
@@ -172,6 +172,103 @@ test "a plan line changes no figure, and doesn't outdate a mark" {
   expect ledger.is_final(june)
 }
 
+fn ledger_of(expenses: [Expense]) -> Ledger {
+  var ledger = Ledger()
+  for expense in expenses { ledger.add_expense(expense) }
+  ledger
+}
+
+fn tea(note: Str = "") -> Expense { Expense { ..spent("2025-01-05", :first, 8, "tea"), note } }
+
+test "each cancelling takes back the last expense that matches, until none is left" {
+  var ledger = ledger_of([tea("green tea"), tea("black"), tea("Green Tea")])
+  ledger.cancel_expense(tea(" GREEN\u{a0} tea\u{200e}"))
+  expect ledger.statement() == ledger_of([tea("green tea"), tea("black")]).statement()
+  ledger.cancel_expense(tea("Green Tea"))
+  expect ledger.statement() == ledger_of([tea("black")]).statement()
+  expect ledger.cancel_expense(tea("green tea")) fails NoSuchExpense {}
+  ledger.cancel_expense(tea("black"))
+  expect ledger.statement().months.is_empty()
+}
+
+test "an expense that differs in any one way isn't cancelled" {
+  car = bought("2025-01-05", :first, 900, "car")
+  other = each(
+    Expense { ..car, date: day(each("2025-01-06", "2025-02-05")) },
+    Expense { ..car, payer: :second },
+    Expense { ..car, amount: 900.01 },
+    Expense { ..car, category: Category("fun") },
+    Expense { ..car, asset: "van" },
+    Expense { ..car, asset: none },
+    Expense { ..car, note: "deposit" },
+    as_gift(car),
+  )
+  var ledger = ledger_of([car])
+  expect ledger.cancel_expense(other) fails NoSuchExpense {}
+  expect ledger.statement() == ledger_of([car]).statement()
+}
+
+test "a cancelled expense no longer counts toward the total" {
+  most = spent("2025-01-01", :first, Money.units(Int.max_value()), "rent")
+  var ledger = ledger_of([most])
+  ledger.cancel_expense(most)
+  ledger.add_expense(most)
+  expect ledger.add_expense(tea()) fails :total_too_large
+}
+
+test "a month keeps its settle-up or its mark when its last expense is cancelled" {
+  var with_tea = ledger_of([tea()]), without = Ledger()
+  if each(true, false) {
+    settle_up = SettleUp { date: day("2025-01-31"), payer: :second, amount: 4 }
+    with_tea.add_settle_up(settle_up)
+    without.add_settle_up(settle_up)
+  } else {
+    with_tea.mark_final(month_of("2025-01"), :second)
+    without.mark_final(month_of("2025-01"), :second)
+  }
+
+  with_tea.cancel_expense(tea())
+  expect with_tea.statement() == without.statement()
+  expect with_tea.marked_by(month_of("2025-01")) == without.marked_by(month_of("2025-01"))
+}
+
+test "an expense in a final month can't be cancelled" {
+  var ledger = ledger_of([tea()])
+  ledger.both_mark("2025-01")
+  before = ledger.statement()
+  expect ledger.cancel_expense(tea()) fails :month_is_final(YearMonth { year: 2025, month: 1 })
+  expect ledger.statement() == before
+}
+
+test "a mark doesn't cover the loss of an expense, even if another takes its place and shares" {
+  january = month_of("2025-01")
+  var ledger = ledger_of([tea()])
+  ledger.mark_final(january, :first)
+  ledger.cancel_expense(tea())
+  expect ledger.mark_final(january, :second) fails StaleMark { partner: :first, .. }
+  ledger.add_expense(each(Expense { ..tea(), payer: :second }, tea("for Ben")))
+  expect ledger.mark_final(january, :second) fails StaleMark { partner: :first, .. }
+  ledger.both_mark("2025-01")
+  expect ledger.is_final(january)
+}
+
+test "a mark outlasts a cancelling that leaves its month as it was" {
+  january = month_of("2025-01")
+  var ledger = ledger_of([tea()])
+  ledger.mark_final(january, :first)
+  if each(true, false) {
+    slip = each(tea(), tea("twice"))
+    ledger.add_expense(slip)
+    ledger.cancel_expense(slip)
+  } else {
+    ledger.cancel_expense(tea())
+    ledger.add_expense(tea())
+  }
+
+  ledger.mark_final(january, :second)
+  expect ledger.is_final(january)
+}
+
 test "a forecast splits each category by its own rule" {
   var ledger = even_year()
   from = month_of("2026-01")
@@ -189,6 +286,7 @@ test "a forecast splits each category by its own rule" {
 type Act =
   | mark(Partner)
   | spend(Partner, is_gift: Bool)
+  | cancel(Partner, is_gift: Bool)
   | settle(Partner)
   | earn(Partner, Bool)
   | agree(Bool)
@@ -200,6 +298,10 @@ test "a month becomes final only as both partners last saw it" (acts: List<Act>)
     match act {
       :spend(payer, is_gift) => {
         ledger.add_expense(Expense { ..spent(date, payer, 100, "rent"), is_gift })
+      }
+      :cancel(payer, is_gift) => {
+        slip = Expense { ..spent(date, payer, 100, "rent"), is_gift }
+        ledger.cancel_expense(slip) catch NoSuchExpense(_) {}
       }
       :settle(payer) => ledger.add_settle_up(SettleUp { date: day(date), payer, amount: 0 })
       :earn(earner, is_high) => ledger.apply(earns(earner, date, if is_high { 3000 } else { 1000 }))
