@@ -17,6 +17,7 @@ pub fn Names.of(self, partner: Partner) -> Str {
 
 pub type Entry =
   | expense(Expense)
+  | cancel(Expense)
   | settle_up(SettleUp)
   | mark_final(YearMonth, Partner)
   | change(Change)
@@ -44,11 +45,9 @@ pub fn read_names(words: [Str]) -> Names {
 
 pub fn read_entry(words: [Str], names: Names) -> Entry {
   match words {
-    ["spend" | "buy", ..] => :expense(read_expense(words, names))
-    ["gift", "spend" | "buy", ..] => {
-      :expense(Expense { ..read_expense(words[1..], names), is_gift: true })
-    }
-    ["gift", ..] => reject("expected spend or buy after gift")
+    ["spend" | "buy" | "gift", ..] => :expense(read_gift_or_expense(words, names))
+    ["cancel", "spend" | "buy" | "gift", ..] => :cancel(read_gift_or_expense(words[1..], names))
+    ["cancel", ..] => reject("only an expense can be cancelled, so copy its line after cancel")
     ["settle", date, who, amount] => :settle_up(SettleUp {
       date: read_date(date),
       payer: read_partner(who, names),
@@ -73,7 +72,16 @@ pub fn read_entry(words: [Str], names: Names) -> Entry {
     ["plan", ..] => reject("expected: plan MONTH PAYER MONTHLY-LIMIT")
     ["resplit"] => :resplit
     ["resplit", ..] => reject("expected nothing after resplit")
-    else => reject("expected spend, buy, gift, settle, income, agree, final, plan or resplit")
+    else =>
+      reject("expected spend, buy, gift, cancel, settle, income, agree, final, plan or resplit")
+  }
+}
+
+fn read_gift_or_expense(words: [Str], names: Names) -> Expense {
+  match words {
+    ["gift", "spend" | "buy", ..] => Expense { ..read_expense(words[1..], names), is_gift: true }
+    ["gift", ..] => reject("expected spend or buy after gift")
+    else => read_expense(words, names)
   }
 }
 

@@ -17,6 +17,14 @@ test "expenses are read, with their notes" {
   expect entry("gift buy 2025-01-02 Ann 9 transport van #2") == :expense(as_gift(van))
 }
 
+test "a cancel line is read as the expense that follows the word" {
+  line = "{each("", "gift ")}{each("spend", "buy")} 2025-01-02 Ann 9 transport van #2"
+  :expense(expense) = entry(line) else panic("that's an expense")
+  expect entry("cancel {line}") == :cancel(expense)
+  expect mistake_in("cancel cancel {line}").starts_with("only an expense can be cancelled")
+  expect mistake_in("cancel gift") == "expected spend or buy after gift"
+}
+
 test "the other entries are read" {
   expect entry("settle 2025-01-02 Ben 5")
     == :settle_up(SettleUp { date: day("2025-01-02"), payer: :second, amount: 5 })
@@ -69,6 +77,7 @@ test "however a remark is spaced, its line means the same or is refused" {
     "spend 2025-01-02 Ann 9 rent for January",
     "buy 2025-01-02 Ann 9 transport car",
     "gift buy 2025-01-02 Ann 9 home flat #2",
+    "cancel buy 2025-01-02 Ann 9 transport car",
     "settle 2025-01-02 Ben 5",
     "income 2025-01-02 Ann 5",
     "agree 2025-01 9:1",

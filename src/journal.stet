@@ -2,7 +2,7 @@
 import unicode
 import ./entries { Entry, Mistake, Names, reject }
 import ./resplit/incomes { NoIncome }
-import ./resplit/ledger { Ledger, Refusal, StaleMark }
+import ./resplit/ledger { Ledger, NoSuchExpense, Refusal, StaleMark }
 import ./resplit/terms { Change }
 
 // The ledger has what came before the `resplit` line, and `proposed` has what came after it.
@@ -15,6 +15,7 @@ pub fn parse(text: Str) -> Journal {
       and entries.read_entry never failed
       and Journal.record never failed
       and Ledger.add_expense never failed
+      and Ledger.cancel_expense never failed
       and Ledger.add_settle_up never failed
       and Ledger.mark_final never failed
       and Ledger.adopt never failed
@@ -43,6 +44,9 @@ fn add_line(edit started: Journal?, words: [Str]) {
       match e {
         Mistake(mistake) => fail mistake
         Refusal(refusal) => reject("{refusal}")
+        NoSuchExpense(_) => reject(
+          "no expense above is left with this kind, date, payer, amount, category and note or name"
+        )
         StaleMark(stale) => reject(explain_stale_mark(stale, journal.names))
         NoIncome(missing) => reject(explain_no_income(missing, journal.names))
       }
@@ -60,6 +64,7 @@ fn Journal.record(edit self, entry: Entry) {
 
   match entry {
     :expense(expense) => @ledger.add_expense(expense)
+    :cancel(expense) => @ledger.cancel_expense(expense)
     :settle_up(settle_up) => @ledger.add_settle_up(settle_up)
     :mark_final(month, partner) => @ledger.mark_final(month, partner)
     :change(change) => @ledger.apply(change)
