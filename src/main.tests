@@ -733,3 +733,61 @@ test "a partner isn't bound to a correction that they never marked" with scenari
       .ends_with("\nAnn owes Ben 50.00.\n")
   })
 }
+
+// Expenses that are easily mixed up. Those with the same `group` match one another.
+table Slip    | line: Str                                     | group: Int {
+  rent        | "spend 2025-01-01 Ben 2000 rent"              | 1
+  same_rent   | "spend 2025-01-01 BEN 2000.00 Rent"           | 1
+  anns_rent   | "spend 2025-01-01 Ann 2000 rent"              | 2
+  market      | "spend 2025-02-05 Ann 30.01 food blue car"    | 3
+  same_market | "spend 2025-02-05 Ann 30.01 food Blue Car"    | 3
+  unnoted     | "spend 2025-02-05 Ann 30.01 food"             | 4
+  car         | "buy 2025-02-05 Ann 30.01 food blue car"      | 5
+  same_car    | "buy 2025-02-05 Ann 30.01 food BLUE car"      | 5
+  given_car   | "gift buy 2025-02-05 Ann 30.01 food blue car" | 6
+  far_off     | "spend 2052-02-20 Ben 80 travel"              | 7
+}
+
+table Other    | line: Str {
+  settle       | "settle 2025-02-28 Ann 50"
+  agree        | "agree 2025-01 3:1 food travel"
+  needs_income | "agree 2052-01 by-income travel"
+  plan         | "plan 2025-02 Ann 400"
+  lone_mark    | "final 2025-02 Ben"
+}
+
+type Written = enter(Slip) | cancel(Slip) | other(Other)
+
+test "all that's printed is as if each cancelled expense had never been entered" (
+  written: List<Written>,
+  is_resplit: Bool,
+) with scenarios {
+  ending = if is_resplit { "resplit; agree 2025-01 1:2" } else { "" }
+  options = "--expenses --limit 400"
+  with_tool(() => {
+    var lines = "", kept = List<(Int?, Str)>()
+    for next in written {
+      match next {
+        :enter(slip) => {
+          lines.add("{slip.line}; ")
+          kept.push((slip.group, slip.line))
+        }
+        :other(other) => {
+          lines.add("{other.line}; ")
+          kept.push((none, other.line))
+        }
+        :cancel(slip) => {
+          if kept.find_last_where(((group, _)) => group == slip.group) is some(at) {
+            lines.add("cancel {slip.line}; ")
+            _ = kept.remove(at)
+          } else {
+            expect run_lines("{lines}cancel {slip.line}") == refused(lines.count(";") + 2, no_match)
+          }
+        }
+      }
+    }
+
+    never_entered = kept.map(((_, line)) => "{line}; ").join("")
+    expect run_lines(lines + ending, options) == run_lines(never_entered + ending, options)
+  })
+}

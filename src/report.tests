@@ -1,6 +1,6 @@
 // Follows generated histories from a journal's text to the printed figures.
 import ./journal
-import ./resplit/model { Event, is_stale_mark, model_outcome }
+import ./resplit/model { Event, aimed, cancels_nothing, is_stale_mark, model_outcome }
 
 fn summary_of(text: Str) -> Text {
   book = journal.parse("partners Ann Ben\n{text}")
@@ -20,6 +20,7 @@ fn line_for(event: Event) -> Text {
       rest = "2025-0{cost.month}-01 {name(cost.payer)} {written(cost.cents)} {cost.topic.name}"
       if cost.is_car { "{gift}buy {rest} car" } else { "{gift}spend {rest}" }
     }
+    :cancel(cost) => "cancel {line_for(:spend(cost))}"
     :settle(month, payer, cents) => "settle 2025-0{month}-01 {name(payer)} {written(cents)}"
     :earn(month, day, earner, cents) =>
       "income 2025-0{month}-{day.zero_pad(2)} {name(earner)} {written(cents)}"
@@ -48,7 +49,7 @@ fn figures(report: Str, label: Str) -> List<Int> {
 
 fn is_too_late(past: [Event], event: Event) -> Bool {
   month = match event {
-    :spend(cost) => cost.month
+    :spend(cost) | :cancel(cost) => cost.month
     :settle(when, _, _) => when
     else => return false
   }
@@ -61,8 +62,9 @@ test "the printed balance and stakes agree with the model" (
   later: List<Event>,
 ) {
   var past: List<Event> = [:earn(1, 1, :first, 300), :earn(1, 1, :second, 100)]
-  for event in history {
-    if is_too_late(past, event) or is_stale_mark(past, event) {
+  for drawn in history {
+    event = aimed(past, drawn)
+    if is_too_late(past, event) or is_stale_mark(past, event) or cancels_nothing(past, event) {
       expect summary_of((past + [event]).map(line_for).join("\n")) fails entries.Mistake { .. }
     } else {
       past.push(event)
@@ -91,9 +93,12 @@ test "the printed balance and stakes agree with the model" (
 
   expect report.replace(",", "").ends_with("\n{last_line}.\n")
 
-  if past.any(event => event is :spend(cost) and cost.is_car) {
+  payments = past.count(event => event is :spend(cost) and cost.is_car)
+  if payments > past.count(event => event is :cancel(cost) and cost.is_car) {
     (total, stake) = (after.car_cost, after.first_stake)
     expect figures(report, "car") == [total, stake, total - stake, stake - before.first_stake]
+  } else {
+    expect figures(report, "car").is_empty()
   }
 }
 

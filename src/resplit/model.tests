@@ -3,7 +3,7 @@
 import time { Date, YearMonth }
 import ./expenses { Category, Expense }
 import ./incomes { Income }
-import ./ledger { Ledger, StaleMark }
+import ./ledger { Ledger, NoSuchExpense, StaleMark }
 import ./shares { Money, Partner, Ratio }
 import ./stakes
 import ./statement { SettleUp }
@@ -27,10 +27,44 @@ pub data Cost {
 
 pub type Event =
   | spend(Cost)
+  | cancel(Cost)
   | settle(MonthNumber, Partner, Cents)
   | earn(MonthNumber, DayNumber, Partner, Cents)
   | agree(Deal, from: MonthNumber, length: MonthNumber?, only: Topic?)
   | mark(MonthNumber, Partner)
+
+// A generated cost would seldom match, so most cancellings are given one that was entered.
+pub fn aimed(past: [Event], event: Event) -> Event {
+  :cancel(cost) = event else return event
+  entered = past.filter_map(done => if done is :spend(earlier) { earlier } else { none })
+  :cancel(entered.get(cost.cents % (entered.size + 1)) else cost)
+}
+
+// The events as they'd be if no cancelled expense had ever been entered.
+fn standing(events: [Event]) -> List<Event> {
+  var left = List<Event>()
+  for event in events {
+    if event is :cancel(cost) {
+      if left.find_last_where(done => done == :spend(cost)) is some(at) { _ = left.remove(at) }
+    } else {
+      left.push(event)
+    }
+  }
+
+  left
+}
+
+fn costs_in(events: [Event], month: MonthNumber) -> List<Cost> {
+  standing(events)
+    .filter_map(event => if event is :spend(cost) and cost.month == month { cost } else { none })
+}
+
+// Whether `event` cancels an expense that isn't there, in a month that's still open.
+pub fn cancels_nothing(past: [Event], event: Event) -> Bool {
+  :cancel(cost) = event else return false
+  is_final = past.has(:mark(cost.month, :first)) and past.has(:mark(cost.month, :second))
+  not is_final and not costs_in(past, cost.month).has(cost)
+}
 
 // All that counts for a month is what happened until both had marked it.
 fn until_final(events: [Event], month: MonthNumber) -> [Event] {
@@ -90,14 +124,11 @@ pub fn is_stale_mark(past: [Event], event: Event) -> Bool {
   marked_at = past.find_last_where(done => done == :mark(month, partner.other())) else return false
   for at, done in past {
     if done is :settle(when, _, _) and when == month and at > marked_at { return true }
-    if done is :spend(cost) and cost.month == month {
-      if at > marked_at or model_share(past[..marked_at], cost) != model_share(past, cost) {
-        return true
-      }
-    }
   }
 
-  false
+  (then, costs) = (past[..marked_at], costs_in(past, month))
+  costs != costs_in(then, month)
+    or costs.any(cost => model_share(then, cost) != model_share(past, cost))
 }
 
 pub data Outcome { first_owes: Int = 0, first_stake: Int = 0, car_cost: Int = 0 }
@@ -105,7 +136,7 @@ pub data Outcome { first_owes: Int = 0, first_stake: Int = 0, car_cost: Int = 0 
 pub fn model_outcome(all_events: [Event]) -> Outcome {
   var outcome = Outcome {}
   for month in 1..=3 {
-    events = until_final(all_events, month)
+    events = standing(until_final(all_events, month))
     for event in events {
       if event is :settle(when, payer, cents) and when == month {
         outcome.first_owes += if payer is :first { -cents } else { cents }
@@ -133,7 +164,7 @@ pub fn model_outcome(all_events: [Event]) -> Outcome {
 
 // The month in which a plan starts by default.
 fn model_start(events: [Event]) -> Int? {
-  used = events.filter_map(event => match event {
+  used = standing(events).filter_map(event => match event {
     :spend(cost) => cost.month
     :settle(month, _, _) => month
     :mark(month, partner) if events.has(:mark(month, partner.other())) => month
@@ -146,16 +177,21 @@ fn model_start(events: [Event]) -> Int? {
 fn on(month: Int, day: Int = 1) -> Date { Date.of(2025, month, day) else panic("that's a date") }
 fn in_2025(month: Int) -> YearMonth { on(month).year_month() }
 
+fn expense_of(cost: Cost) -> Expense {
+  Expense {
+    date: on(cost.month),
+    payer: cost.payer,
+    amount: Money.units(cost.cents),
+    category: Category(cost.topic.name),
+    asset: if cost.is_car { "car" } else { none },
+    is_gift: cost.is_gift,
+  }
+}
+
 fn enter(edit book: Ledger, event: Event) {
   match event {
-    :spend(cost) => book.add_expense(Expense {
-      date: on(cost.month),
-      payer: cost.payer,
-      amount: Money.units(cost.cents),
-      category: Category(cost.topic.name),
-      asset: if cost.is_car { "car" } else { none },
-      is_gift: cost.is_gift,
-    })
+    :spend(cost) => book.add_expense(expense_of(cost))
+    :cancel(cost) => book.cancel_expense(expense_of(cost))
     :settle(month, payer, cents) => {
       book.add_settle_up(SettleUp { date: on(month), payer, amount: Money.units(cents) })
     }
@@ -180,9 +216,12 @@ fn enter(edit book: Ledger, event: Event) {
 test "the ledger agrees with the model after every event" (generated: List<Event>) {
   incomes: List<Event> = [:earn(1, 1, :first, 0), :earn(1, 1, :second, 0)]
   var past = List<Event>(), book = Ledger()
-  for event in incomes + generated {
+  for drawn in incomes + generated {
+    event = aimed(past, drawn)
     if is_stale_mark(past, event) {
       expect enter(edit book, event) fails StaleMark { .. }
+    } else if cancels_nothing(past, event) {
+      expect enter(edit book, event) fails NoSuchExpense {}
     } else {
       // The model ignores an entry for a final month, and so notices any other that's refused.
       enter(edit book, event) catch :month_is_final(_) {}
