@@ -22,6 +22,11 @@ pub data Expense {
 
 // Whether the two are the same, with their notes and the names of their assets compared as names.
 pub fn Expense.matches(self, other: Expense) -> Bool {
+  // An exact copy always matches, and nothing but those two spellings can differ.
+  claim if self == other { result }
+  claim if result { Expense { ..other, asset: @asset, note: @note } == self }
+  claim if result { (@asset is none) == (other.asset is none) }
+
   @date == other.date
     and @payer == other.payer
     and @amount == other.amount

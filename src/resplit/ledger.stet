@@ -146,6 +146,15 @@ pub type Ledger {
   claim every month, page in @pages {
     if page is :final(kept) { kept.month == month and kept.is_final }
   }
+  // A month is kept only while it has an entry or a mark, and a mark can find what it covered.
+  claim every _, page in @pages {
+    if page is :open(entries) {
+      not entries.is_empty()
+        and if entries.mark is some(mark) and mark.expenses is none {
+          mark.shares.size <= entries.expenses.size
+        }
+    }
+  }
   claim @turnover.units == @pages.values().sum(page => page.cents())
 
 pub fn Ledger.new() -> Ledger {
@@ -462,7 +471,11 @@ pub fn Ledger.month(self, month: YearMonth) -> Month fails NoIncome {
 pub spec fn Ledger.months(self) -> [YearMonth] {
   claim every at in 1..result.size { result[at - 1] < result[at] }
   claim every month: YearMonth {
-    result.has(month) or (@expenses_in(month).is_empty() and @settle_ups_in(month).is_empty())
+    result.has(month)
+      == (not @expenses_in(month).is_empty()
+        or not @settle_ups_in(month).is_empty()
+        or @marked_by(month) is not none
+        or @is_final(month))
   }
 
   @pages.keys().sorted()
@@ -490,6 +503,24 @@ pub fn Ledger.statement(self) -> Statement fails NoIncome {
   }
 
   Statement { months: @pages.keys().sorted().map(month => @month(month)) }
+}
+
+// A statement depends only on the terms, the marks and the entries that are left. So a ledger in
+// which an expense was cancelled has the statement of one in which it was never entered.
+pub proof fn cancelling_leaves_no_trace(cancelled: Ledger, never_entered: Ledger) {
+  require identical(cancelled.terms, never_entered.terms)
+  require every month: YearMonth {
+    cancelled.expenses_in(month) == never_entered.expenses_in(month)
+      and cancelled.settle_ups_in(month) == never_entered.settle_ups_in(month)
+      and cancelled.marked_by(month) == never_entered.marked_by(month)
+      and cancelled.final_month(month) == never_entered.final_month(month)
+  }
+
+  claim cancelled.months() == never_entered.months()
+  claim every month: YearMonth { cancelled.can_split(month) == never_entered.can_split(month) }
+  claim every stated: Statement { cancelled.matches(stated) == never_entered.matches(stated) }
+
+  same_members_sorted(cancelled.months(), never_entered.months(), (a, b) => a < b)
 }
 
 // The cents of `budget` that the terms would give `partner`, if `payer` spent it in `month`.
