@@ -34,6 +34,18 @@ test "$(grep -c '^[0-9-]*  Ann ' out)" = 95999
 grep -qx 'To finish 2019-12, Ann hands Ben 150.01.' out
 tail -n 1 out | grep -qx 'The plan leaves 34,892.39 unpaid.'
 
+# Cancelling all 72,000 expenses of the open months, oldest first, is as if they'd never been there.
+grep -v '^spend 20' journal > never
+{
+  sed '/^resplit$/,$d' journal
+  sed -n 's/^spend 20/cancel &/p' journal
+  sed -n '/^resplit$/,$p' journal
+} > cancelled
+test "$(grep -c '^cancel ' cancelled)" = 72000
+"$PROGRAM" never --expenses > expected
+"$PROGRAM" cancelled --expenses > out
+cmp expected out
+
 # A report that couldn't be written isn't taken for a success.
 if [ -c /dev/full ]; then
   status=0

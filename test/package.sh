@@ -21,7 +21,7 @@ END
 cat > src/main.tests <<'END'
 import couple/resplit/adopted { PlanLine, Progress, Row }
 import couple/resplit/catch_up { NeverClears }
-import couple/resplit/ledger { StaleMark }
+import couple/resplit/ledger { NoSuchExpense, StaleMark }
 import couple/resplit/preview { Preview }
 import couple/resplit/shares { Partner, Ratio, Shares }
 import couple/resplit/stakes
@@ -74,6 +74,20 @@ test "an adopted plan gives the figures that the command prints" {
     finish: :settle(SettleUp { date: february.last_day(), payer: :first, amount: 100 }),
     ending: :ends_with(april),
   }
+}
+
+test "cancelling an expense gives the figures that the command prints" {
+  from = YearMonth { year: 2025, month: 1 }
+  food = Expense { date: from.first_day(), payer: :first, amount: 100, category: Category("food") }
+  var book = Ledger()
+  book.apply(:agreement(Agreement { rule: :fixed(Ratio { first: 60, second: 40 }), from }))
+  book.add_expense(food)
+  book.cancel_expense(Expense { ..food, amount: 100.00, category: Category("Food") })
+  book.add_expense(Expense { ..food, payer: :second })
+  expect book.cancel_expense(food) fails NoSuchExpense {}
+
+  expect book.month(from).lines.sum(line => line.expense.amount) == 100
+  expect book.statement().owed_by(:first).total() == 60
 }
 END
 stet test
