@@ -87,7 +87,7 @@ At the end of February they run the command, with no option. The report ends:
 
 So Ann hands Ben 100, and they add `settle 2025-02-28 Ann 100`, **dated in the month that it finishes** even if it's paid later. The report now says "2025-02 is on plan.", and they can both mark February final. Had Ann repaid more than 400, Ben would have been told to hand the rest back. If they do the same in March and April, they're exactly even.
 
-That sentence is for the *current month*, which is the last that has an expense, a settle-up or both marks, so finish a month before entering anything for the next. In a month with no entry at all, the payer hands over just its Extra. Earlier months count as they really went, so a shortfall is simply still owed. The later rows suppose that each month from the current one repays just its Extra, unless it's already final.
+That sentence is for the *current month*, which is the last that has an expense, a settle-up or both marks, and no other month is given one. To finish an earlier month that's still open, as when rent was entered ahead, the payer hands over its row's Extra less its Repaid, **dated in that month**. If that's negative, it goes the other way. In a month with no entry at all, the payer hands over just its Extra. Earlier months count as they really went, so a shortfall is simply still owed. The later rows suppose that each month from the current one repays just its Extra, unless it's already final.
 
 To change the limit or the payer, add another `plan` line, which replaces all earlier ones from its month on. A limit of 0 pauses. A line is refused if its month or a later one is final. It's over for good at the first of its months that its payer begins owing nothing, so a new debt needs a new line. `--limit` and `--from` ignore an adopted plan, and print their forecast last.
 

@@ -450,6 +450,24 @@ test "what a month fell short by is still owed" with scenarios {
   })
 }
 
+test "an earlier month is finished by handing over its Extra less its Repaid" with scenarios {
+  (payer, repaid, settle_up) = each(("Ben", "-300.00", "Ann 700"), ("Ann", "900.00", "Ben 500"))
+  food = if payer == "Ben" { 600 } else { 1800 }
+  lines = "{started}; spend 2025-02-05 {payer} {food} food; spend 2025-03-01 Ben 2000 rent"
+  with_tool(() => {
+    before = adopted_section(lines)
+    expect before[0] == "2025-02 Ann 1,000.00 400.00 {repaid}"
+    expect not before.any(line => line.starts_with("To finish 2025-02"))
+    expect adopted_section("{lines}; settle 2025-02-28 {settle_up}") == [
+      "2025-02 Ann 1,000.00 400.00 400.00",
+      "2025-03 Ann 600.00 400.00 -1,000.00",
+      "2025-04 Ann 200.00 200.00 -",
+      "To finish 2025-03, Ann hands Ben 1,400.00.",
+      "The plan ends with 2025-04.",
+    ]
+  })
+}
+
 test "a later plan line pauses, resumes or replaces the earlier ones" with scenarios {
   paused = "{started}; plan 2025-03 Ann 0"
   resumed = "{paused}; plan 2025-06 Ann 500"
