@@ -42,6 +42,7 @@ After a table of the months, that prints:
 | `spend 2025-01-05 Ann 82.40 groceries any note` | Ann paid for something that they consumed. |
 | `buy 2025-03-10 Ben 6000 transport blue car` | Ben paid toward a lasting thing. Payments with the same name add up. |
 | `gift spend …`, `gift buy …` | The same, as a gift from the payer to their partner. |
+| `cancel spend …`, `cancel buy …`, `cancel gift …` | Takes back an expense that was entered by mistake. See "Cancelling an expense". |
 | `settle 2025-06-30 Ben 3500` | Ben handed Ann this much. |
 | `agree 2025-01 by-income rent groceries` | A rule from that month on, or for a range such as `2025-01..2025-06`. It's `evenly`, `by-income` or a ratio such as `60:40`, in the order of the partners. With no categories, it covers all. |
 | `final 2025-01 Ann` | Ann marks the month final. |
@@ -51,11 +52,25 @@ After a table of the months, that prints:
 
 Lines take effect in the order written. A month is fixed by the lines above its second `final`, so **add corrections at the end**: editing an earlier line describes a different past.
 
-A mark covers the month as it stood then. The second partner's mark is refused if, since the first partner's latest, the month has had a new expense or settle-up, or one of its expenses has come to have other shares. That includes shares that couldn't be worked out then, for want of an income. An agreement or income that leaves the shares as they were, or was undone, doesn't count. To go on, the first partner marks the month again, above the refused line. In the library, that refusal is `StaleMark { month, partner }`.
+A mark covers the month as it stood then. The second partner's mark is refused if, since the first partner's latest, the month has gained or lost an expense or had a new settle-up, or one of its expenses has come to have other shares. That includes shares that couldn't be worked out then, for want of an income. An agreement or income that leaves the shares as they were, or was undone, doesn't count, and nor does an expense that was entered after the mark and then cancelled. To go on, the first partner marks the month again, above the refused line. In the library, that refusal is `StaleMark { month, partner }`.
 
 A category that an agreement names and no expense has may be misspelled, so the report has a note for it, in the order and spelling of its first mention. It isn't an error.
 
 To follow a `--limit` forecast, whoever owes bears their real share of each month plus that month's Extra, by paying bills or by settling up. Record who paid what as usual, dated in that month, and the balance falls by just the Extra. The split's two amounts are only a forecast, which can be off, even by an odd cent. Don't pay by them, or enter them as an agreement.
+
+## Cancelling an expense
+
+Write `cancel` before a copy of the expense's line. If you meant something else, then enter that as usual. Here it was really Ben who paid:
+
+    spend 2025-01-05 Ann 100 food market
+    cancel spend 2025-01-05 Ann 100 food market
+    spend 2025-01-05 Ben 100 food market
+
+It takes back one expense above it that has the same kind (`spend` or `buy`, and gift or not), date, payer, amount and category, and the same note or purchase name. Case and spacing don't matter, and `100` is the same as `100.00`. If several match, the last one entered goes.
+
+The report is then as if that expense had never been entered, and doesn't mention the cancelling. A month or a purchase that's left with nothing is no longer listed, and the current month may move back.
+
+A `cancel` line is a mistake if nothing matches, if the expense's month is final, or if it follows `resplit`. Only expenses can be cancelled. If one partner had marked the month with that expense in it, they have to mark it again.
 
 ## Following an adopted plan
 
@@ -98,6 +113,7 @@ It's in src/resplit, and does no input or output. [demo/library.stet](demo/libra
 | To | Call |
 |-|-|
 | Record the past | `Ledger()`, and its `add_expense`, `add_settle_up` and `mark_final` |
+| Take back an expense | `ledger.cancel_expense(expense)`, which fails with `NoSuchExpense` if none matches, or `:month_is_final` |
 | Agree on a rule, or enter or correct an income | `ledger.apply(change)` |
 | Limit an agreement to some categories | `scope: :only([Mention("rent")])` |
 | Compare before and after, without changing the ledger | `Preview(ledger, changes)` |
@@ -111,12 +127,13 @@ It's in src/resplit, and does no input or output. [demo/library.stet](demo/libra
 ## What's proved, and what's tested
 
 Proved of the library, for every call that doesn't panic:
-- **Entries.** An expense or a settle-up is recorded once, in the month of its date, and is never dropped or altered. It's refused only if that month is final or the ledger's total wouldn't fit, and then nothing changes.
+- **Entries.** An expense or a settle-up is recorded once, in the month of its date, and is never altered. Nothing drops it, except cancelling an expense. It's refused only if that month is final or the ledger's total wouldn't fit, and then nothing changes.
+- **Cancelling.** It takes back just one expense, the last that matches, and leaves every other entry, the terms, the plan and who has marked what. An exact copy always matches, and a match can differ only in its note or its purchase's name. Which of those count as the same is only tested. It's refused just if the month is final or nothing matches, and then nothing changes. The statement is then that of a ledger with the same terms, marks and final months in which the expense was never entered.
 - **Shares.** The two shares of each expense add up to it exactly. Unless it's a gift, each is within half a cent of its part, and the payer bears the odd cent of a tie.
 - **Agreements and incomes.** In an open month, an expense follows the last agreement that covers its month and category, or else is split evenly. A month's earnings are the mean of its days' rates. An agreement leaves alone whatever it doesn't cover, and an income leaves alone earlier months and whatever isn't split by income.
 - **Gifts.** A gift is borne wholly by its giver, and adds nothing to what either owes.
 - **Final months.** A month becomes final at the second partner's mark, with just the entries and shares that it had at both that mark and the first partner's latest. The second mark is refused only if the month has changed between them or lacks an income, and then nothing changes. If the month has changed, the refusal names it and the first partner. Nothing that's entered later changes a final month.
-- **Statements.** A ledger's statement has each of its entries once, with the months in order. Only a missing income stops it, and an income is asked for only if it's missing.
+- **Statements.** A ledger's statement has each of its entries once, and lists just the months that have an entry or a mark, in order. Only a missing income stops it, and an income is asked for only if it's missing.
 - **The balance** is a partner's shares, less what they paid and what they handed over on the whole. Consumption, stakes and settle-ups each count in their own part of it. What one owes, the other is owed.
 - **Stakes.** Everything that was bought is listed once. A partner's stake is their shares of the payments toward it, except that a gift counts wholly for its receiver. The two stakes add up to its cost.
 - **Previews.** `before` is the statement of the ledger, `changed` is that ledger with each change applied in order, and `after` is the statement of `changed`. Only shares differ between the two, and not those of a gift, of a final month, or of an expense that no change covers. A month's shift is the change in that partner's shares.
@@ -136,6 +153,6 @@ Where the proofs stop:
 
 Only tested:
 - Against independent models, on generated histories: the typical month's budget, a plan's default start, the notes about unused categories, an adopted plan's printed rows and sentences, including which last sentence it gets, and the whole way from a journal's text to the printed balance and stakes.
-- On generated inputs: that following the printed forecast leaves the couple even and keeps within the limit, that an adopted plan keeps naming the same last month and ends even in it as they make each settle-up that's printed, and that neither the summary nor an adopted plan overflows at the largest total.
+- On generated inputs: that all that's printed is as if each cancelled expense had never been entered, that following the printed forecast leaves the couple even and keeps within the limit, that an adopted plan keeps naming the same last month and ends even in it as they make each settle-up that's printed, and that neither the summary nor an adopted plan overflows at the largest total.
 - On many combinations: how amounts, remarks, line breaks and invisible characters are read.
 - By examples: use from another project, mistakes in a journal, the budget and default start that the command gives a plan, the exit codes, and the rest of the report, also on sixty years of spending and on a plan that runs to the calendar's end.
