@@ -128,31 +128,39 @@ It's in src/resplit, and does no input or output. [demo/library.stet](demo/libra
 
 Proved of the library, for every call that doesn't panic:
 - **Entries.** An expense or a settle-up is recorded once, in the month of its date, and is never altered. Nothing drops it, except cancelling an expense. It's refused only if that month is final or the ledger's total wouldn't fit, and then nothing changes.
-- **Cancelling.** It takes back just one expense, the last that matches, and leaves every other entry, the terms, the plan and who has marked what. An exact copy always matches, and a match can differ only in its note or its purchase's name. Which of those count as the same is only tested. It's refused just if the month is final or nothing matches, and then nothing changes. The statement is then that of a ledger with the same terms, marks and final months in which the expense was never entered.
+- **Cancelling.** It takes back just one expense, the last that matches. Every other entry, agreement, income, plan line and mark stays, and the statement is as if that expense had never been entered, given the same marks and final months. An exact copy always matches, and a match can differ only in its note or its purchase's name. A cancelling is refused just if the month is final or nothing matches, and then nothing changes.
 - **Shares.** The two shares of each expense add up to it exactly. Unless it's a gift, each is within half a cent of its part, and the payer bears the odd cent of a tie.
 - **Agreements and incomes.** In an open month, an expense follows the last agreement that covers its month and category, or else is split evenly. A month's earnings are the mean of its days' rates. An agreement leaves alone whatever it doesn't cover, and an income leaves alone earlier months and whatever isn't split by income.
 - **Gifts.** A gift is borne wholly by its giver, and adds nothing to what either owes.
-- **Final months.** A month becomes final at the second partner's mark, with just the entries and shares that it had at both that mark and the first partner's latest. The second mark is refused only if the month has changed between them or lacks an income, and then nothing changes. If the month has changed, the refusal names it and the first partner. Nothing that's entered later changes a final month.
-- **Statements.** A ledger's statement has each of its entries once, and lists just the months that have an entry or a mark, in order. Only a missing income stops it, and an income is asked for only if it's missing.
-- **The balance** is a partner's shares, less what they paid and what they handed over on the whole. Consumption, stakes and settle-ups each count in their own part of it. What one owes, the other is owed.
+- **Final months.** A month becomes final at the second partner's mark, with just the entries and shares that it had at both that mark and the first partner's latest. The second mark is refused only if the month has changed between them or lacks an income, and then nothing changes. If the month has changed, the refusal names it and the first partner. Nothing that's entered later changes a final month's entries or shares.
+- **Statements.** A ledger's statement has each of its entries once, and lists just the months that have an entry or a mark, in order. It fails only if an income that it needs is missing.
+- **The balance** is a partner's shares, less the bills that they paid and the settle-ups that they handed over, plus the settle-ups that they were handed. Consumption, stakes and settle-ups each count in their own part of it. What one owes, the other is owed.
 - **Stakes.** Everything that was bought is listed once. A partner's stake is their shares of the payments toward it, except that a gift counts wholly for its receiver. The two stakes add up to its cost.
-- **Previews.** `before` is the statement of the ledger, `changed` is that ledger with each change applied in order, and `after` is the statement of `changed`. Only shares differ between the two, and not those of a gift, of a final month, or of an expense that no change covers. A month's shift is the change in that partner's shares.
-- **A forecast's limit.** A plan's usual shares are the budget that it was given, split by the ledger's terms for each month. No month's extra is above the limit. Whichever partner pays that budget, the forecast never gives the debtor more than the limit beyond their share of it, and it gives the other partner less than usual by just the extra.
-- **A forecast's end.** Its extras add up to exactly the debt that it was given, each month says rightly what's still owed, and none follows once that's cleared. If the debtor bears their real share plus the extra in each month, those months cancel that debt exactly, whatever is spent and whoever pays. It includes no final month, and what's already recorded in its months can't take it past the limit or the debt. It's found, and takes as few months as it can, if an unbroken run of months from its start has room for the debt, and each of them is open, has its incomes known and has nothing owed for it yet.
+- **Previews.** `before` is the statement of the ledger, `changed` is that ledger with each change applied in order, and `after` is the statement of `changed`. Only shares differ between the two statements, and not those of a gift, of a final month, or of an expense that no change covers. `shifts` gives how much a partner's shares change in each month.
+- **A forecast's limit.** Each month's budget is split by the agreements and incomes, and just the Extra is moved from the other partner's share to the debtor's. No Extra is above the limit. Whichever partner pays that budget, the debtor is never given more than the limit beyond their share of it.
+- **A forecast's end.** Its Extras add up to exactly the debt that it was given, each month says rightly what's still owed, and none follows once that's cleared. If the debtor bears their real share plus the Extra in each month, that clears the debt exactly, whatever is spent and whoever pays. It includes no final month, and what's already recorded in its months can't take it past the limit or the debt.
+- **A forecast's length.** A month can repay up to the limit or the other partner's share of the budget, whichever is less. If that can clear the debt, a forecast is found, and takes as few months as it can. For that, each of its months has to be open, have the incomes that it needs, and have nothing owed for it yet.
 - **Adopting.** A plan line is refused just if its month or a later one is final. The refusal names the earliest, and then nothing changes. Adopting one changes no entry, share or mark, and so no stake or balance.
-- **An adopted plan's rows.** Each has the payer of the line that covers its month, and its Extra is the smaller of that line's limit and its Owed. Owed is the payer's debt for all earlier months, supposing that the current month, if it's open and has a row, and each later row repay just their Extra. Repaid is what the month's entries took off that debt. A line's rows run unbroken from its month, and stop only when it's replaced, when its payer owes nothing, or for a pause after the current month.
+- **An adopted plan's rows.** Each row has the payer of the `plan` line that covers its month, and its Extra is the smaller of that line's limit and its Owed. Owed is the payer's debt for all earlier months, as they really went. But a row for the current month while it's open, or for a later one, counts as repaying just its Extra. Repaid is what the month's entries took off that debt. A line's rows run unbroken from its month, and stop only when it's replaced, when its payer begins a month owing nothing, or for a pause after the current month.
 - **Finishing a month.** If the current month is open and has a row, the settle-up that's given is dated in it and makes Repaid equal Extra, or else they're equal already. Otherwise none is given.
-- **An adopted plan's end.** An amount that's left unpaid is what the last line's payer would owe after 9999-12, and a plan that ends names its last row. If that row is under the last line, isn't paused, and is still open or to come, then repaying each Extra from now on leaves the couple exactly even in that month.
+- **An adopted plan's end.** A plan "ends with" the month of its last row. Repaying each Extra from now on leaves the couple exactly even in that month, if two things hold: the last `plan` line covers it and isn't a pause, and it's either the current month and still open, or a later one. If a plan "leaves" an amount unpaid, that's what the last line's payer would owe after 9999-12.
 
-Proved of the command: a line that's refused is never skipped, an adopted plan is never left out and uses the figures after the resplit, and a forecast is made for the debt after the resplit, under the new terms and the `--limit` and `--from` that were given. With `--limit`, it succeeds without making a forecast only if they're even.
+Proved of the command:
+- If a line is refused, so is the whole journal.
+- An adopted plan is always worked out, from the figures after the resplit.
+- A forecast is for the debt after the resplit, and uses the new agreements and incomes, and the `--limit` and `--from` that were given. With `--limit`, it makes one or fails, unless they're even.
 
 Where the proofs stop:
-- A plan's forecast is proved against its budget, with one bill for each category. Real spending and its rounding can differ from that.
-- They take dates from Stet's libraries. Which names count as the same is only tested.
+- The rest of reading the journal and printing the answers is only tested. That includes that no line is missed, and that a plan which was worked out is printed.
+- Which names, categories and notes count as the same is only tested. So is that a `cancel` line leaves alone an expense with another note or purchase name.
+- "The plan ends with" a past or final month doesn't mean that they're even. A month is past once a later one is current, even if it's still open, so check the balance.
+- A limit caps only the Extra. The settle-up that finishes a month also covers the payer's own share of its bills and purchases, so it can be far more.
+- A forecast's split is proved against its budget, with one bill for each category. Real spending and its rounding can differ from that.
+- The proofs trust Stet's libraries for dates.
 - That no share is negative and no sum overflows is checked at run time, wherever the compiler hasn't ruled it out. A ledger's total is proved to fit, but a `Statement` that you build by hand has no such limit.
 
 Only tested:
 - Against independent models, on generated histories: the typical month's budget, a plan's default start, the notes about unused categories, an adopted plan's printed rows and sentences, including which last sentence it gets, and the whole way from a journal's text to the printed balance and stakes.
 - On generated inputs: that all that's printed is as if each cancelled expense had never been entered, that following the printed forecast leaves the couple even and keeps within the limit, that an adopted plan keeps naming the same last month and ends even in it as they make each settle-up that's printed, and that neither the summary nor an adopted plan overflows at the largest total.
 - On many combinations: how amounts, remarks, line breaks and invisible characters are read.
-- By examples: use from another project, mistakes in a journal, the budget and default start that the command gives a plan, the exit codes, and the rest of the report, also on sixty years of spending and on a plan that runs to the calendar's end.
+- By examples: use from another project, mistakes in a journal, finishing an earlier month by hand, the budget and default start that the command gives a plan, the exit codes, and the rest of the report, also on sixty years of spending and on a plan that runs to the calendar's end.
