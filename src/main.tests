@@ -809,3 +809,26 @@ test "all that's printed is as if each cancelled expense had never been entered"
     expect run_lines(lines + ending, options) == run_lines(never_entered + ending, options)
   })
 }
+
+const no_gift_back = "a gift can't be cancelled"
+
+test "a gift can't be cancelled, so it can't be entered again as a purchase" with scenarios {
+  (car, flowers) = ("buy 2025-03-10 Ann 6000 transport car", "gift spend 2025-02-14 Ann 60 flowers")
+  lines = each(
+    "gift {car}; cancel gift {car}; {car}",
+    "{flowers}; cancel {flowers}",
+    "{flowers}; cancel {flowers.replace("60", "61")}",
+  )
+  with_tool(() => {
+    expect run_lines(lines) == refused(3, no_gift_back)
+    expect run_lines("gift {car}; {car}; cancel {car}") == run_lines("gift {car}")
+  })
+}
+
+test "that a gift can't be cancelled comes before any other refusal" with scenarios {
+  above = each("final 2025-01 Ann; final 2025-01 Ben", "{bens_rent}; resplit")
+  with_tool(() => {
+    expect run_lines("gift {bens_rent}; {above}; cancel gift {bens_rent}")
+      == refused(5, no_gift_back)
+  })
+}
