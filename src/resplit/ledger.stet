@@ -132,6 +132,10 @@ pub type Ledger {
       (old self).expenses_in(month).is_prefix_of(@expenses_in(month))
     }
   }
+  // No method takes back a gift, and that includes cancelling.
+  claim every method {
+    every month: YearMonth { (old self).gifts_in(month).is_prefix_of(@gifts_in(month)) }
+  }
   claim every method {
     every month: YearMonth {
       (old self).settle_ups_in(month).is_prefix_of(@settle_ups_in(month))
@@ -166,6 +170,10 @@ pub fn Ledger.new() -> Ledger {
 
 pub spec fn Ledger.expenses_in(self, month: YearMonth) -> [Expense] {
   if @pages.get(month) is some(page) { page.expenses() } else { [] }
+}
+
+pub spec fn Ledger.gifts_in(self, month: YearMonth) -> [Expense] {
+  @expenses_in(month).filter(expense => expense.is_gift)
 }
 
 pub spec fn Ledger.settle_ups_in(self, month: YearMonth) -> [SettleUp] {

@@ -240,3 +240,21 @@ test "the ledger agrees with the model after every event" (generated: List<Event
     expect now.next_month() == model_start(past).map(month => in_2025(month))
   }
 }
+
+test "nothing that's entered later lessens the stake that a gift gave" (generated: List<Event>) {
+  incomes: List<Event> = [:earn(1, 1, :first, 0), :earn(1, 1, :second, 0)]
+  var past = List<Event>(), book = Ledger(), received = Map<Partner, Int>()
+  for drawn in incomes + generated {
+    event = aimed(past, drawn)
+    enter(edit book, event) catch _ { continue }
+    past.push(event)
+    if event is :spend(cost) and cost.is_gift and cost.is_car {
+      received.get_or_insert(cost.payer.other(), 0) += cost.cents
+    }
+
+    assets = stakes.assets(book.statement())
+    for partner, cents in received {
+      expect assets.sum(asset => asset.stakes.of(partner).units) >= cents
+    }
+  }
+}
