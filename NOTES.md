@@ -1,11 +1,11 @@
 # Notes
 
 ## Open questions about the spec
-- Can a gift be cancelled? SPEC.md says that gifts are never reopened, and the ticket lets any expense be cancelled. For now it can, by a line that says `cancel gift`, since that moves no balance. But the receiver of a gift toward a purchase loses that stake, and if the giver then enters the same cost as an ordinary expense, it's split like any other.
+None.
 
 ## Rules that must always hold
 1. Our two shares of an expense add up to it exactly, in cents, and neither is negative.
-2. A gift is never reopened: whoever received it never owes a cent for it.
+2. A gift is never reopened: whoever received it never owes a cent for it. Nothing that's entered later takes it back, or lessens the stake that it gave.
 3. A month becomes final only with the entries and shares that both of us marked. Those then never change, whatever we enter afterward. Its row in an adopted plan may.
 4. The balance is what one of us has paid, settle-ups included, beyond their own shares. No cent is lost or counted twice.
 5. Our stakes in a lasting purchase add up to what it cost.
@@ -27,6 +27,7 @@
 - If a month can't be split at its second mark, the refusal asks for the missing income. But if an entry was added since the first mark, or another expense's shares have changed, it asks for that mark again.
 - What's unpaid for a final month stays owed.
 - A final month refuses new expenses, settle-ups and cancellings. Date a forgotten entry in an open month.
+- Cancelling a gift is refused as just that, even if nothing matches, its month is final or the line follows `resplit`.
 - A mark covers a month's expenses as they were written, and in their order. So if a marked expense is cancelled and entered again, the mark holds only if the note is spelled the same and the order comes out the same.
 - A month whose last entry is cancelled is still listed if one of us has marked it, like any marked month with no entry.
 - In the library, a purchase can have a note apart from its name. To cancel it, both have to match.

@@ -42,7 +42,7 @@ After a table of the months, that prints:
 | `spend 2025-01-05 Ann 82.40 groceries any note` | Ann paid for something that they consumed. |
 | `buy 2025-03-10 Ben 6000 transport blue car` | Ben paid toward a lasting thing. Payments with the same name add up. |
 | `gift spend …`, `gift buy …` | The same, as a gift from the payer to their partner. |
-| `cancel spend …`, `cancel buy …`, `cancel gift …` | Takes back an expense that was entered by mistake. See "Cancelling an expense". |
+| `cancel spend …`, `cancel buy …` | Takes back an expense that was entered by mistake, but never a gift. See "Cancelling an expense". |
 | `settle 2025-06-30 Ben 3500` | Ben handed Ann this much. |
 | `agree 2025-01 by-income rent groceries` | A rule from that month on, or for a range such as `2025-01..2025-06`. It's `evenly`, `by-income` or a ratio such as `60:40`, in the order of the partners. With no categories, it covers all. |
 | `final 2025-01 Ann` | Ann marks the month final. |
@@ -66,11 +66,13 @@ Write `cancel` before a copy of the expense's line. If you meant something else,
     cancel spend 2025-01-05 Ann 100 food market
     spend 2025-01-05 Ben 100 food market
 
-It takes back one expense above it that has the same kind (`spend` or `buy`, and gift or not), date, payer, amount and category, and the same note or purchase name. Case and spacing don't matter, and `100` is the same as `100.00`. If several match, the last one entered goes.
+It takes back one expense above it that has the same kind (`spend` or `buy`, and not a gift), date, payer, amount and category, and the same note or purchase name. Case and spacing don't matter, and `100` is the same as `100.00`. If several match, the last one entered goes.
 
 The report is then as if that expense had never been entered, and doesn't mention the cancelling. A month or a purchase that's left with nothing is no longer listed, and the current month may move back.
 
-A `cancel` line is a mistake if nothing matches, if the expense's month is final, or if it follows `resplit`. Only expenses can be cancelled. If one partner had marked the month with that expense in it, they have to mark it again.
+A `cancel` line is a mistake if nothing matches, if the expense's month is final, or if it follows `resplit`. If one partner had marked the month with that expense in it, they have to mark it again.
+
+Only expenses can be cancelled, and **a gift can't be**: `cancel gift` is always a mistake. To mend a mistyped gift, or an income or a settle-up with the wrong date, edit its own line, once you both agree.
 
 ## Following an adopted plan
 
@@ -113,7 +115,7 @@ It's in src/resplit, and does no input or output. [demo/library.stet](demo/libra
 | To | Call |
 |-|-|
 | Record the past | `Ledger()`, and its `add_expense`, `add_settle_up` and `mark_final` |
-| Take back an expense | `ledger.cancel_expense(expense)`, which fails with `NoSuchExpense` if none matches, or `:month_is_final` |
+| Take back an expense | `ledger.cancel_expense(expense)`, which fails with `:cancels_gift`, `:month_is_final`, or `NoSuchExpense` if none matches |
 | Agree on a rule, or enter or correct an income | `ledger.apply(change)` |
 | Limit an agreement to some categories | `scope: :only([Mention("rent")])` |
 | Compare before and after, without changing the ledger | `Preview(ledger, changes)` |
@@ -128,10 +130,10 @@ It's in src/resplit, and does no input or output. [demo/library.stet](demo/libra
 
 Proved of the library, for every call that doesn't panic:
 - **Entries.** An expense or a settle-up is recorded once, in the month of its date, and is never altered. Nothing drops it, except cancelling an expense. It's refused only if that month is final or the ledger's total wouldn't fit, and then nothing changes.
-- **Cancelling.** It takes back just one expense, the last that matches. Every other entry, agreement, income, plan line and mark stays, and the statement is as if that expense had never been entered, given the same marks and final months. An exact copy always matches, and a match can differ only in its note or its purchase's name. A cancelling is refused just if the month is final or nothing matches, and then nothing changes.
+- **Cancelling.** It takes back just one expense, the last that matches. Every other entry, agreement, income, plan line and mark stays, and the statement is as if that expense had never been entered, given the same marks and final months. An exact copy always matches, and a match can differ only in its note or its purchase's name. A cancelling is refused just if it's of a gift, the month is final or nothing matches, and then nothing changes.
 - **Shares.** The two shares of each expense add up to it exactly. Unless it's a gift, each is within half a cent of its part, and the payer bears the odd cent of a tie.
 - **Agreements and incomes.** In an open month, an expense follows the last agreement that covers its month and category, or else is split evenly. A month's earnings are the mean of its days' rates. An agreement leaves alone whatever it doesn't cover, and an income leaves alone earlier months and whatever isn't split by income.
-- **Gifts.** A gift is borne wholly by its giver, and adds nothing to what either owes.
+- **Gifts.** A gift is borne wholly by its giver, and adds nothing to what either owes. Nothing that's done to a ledger later drops or alters it, and its receiver's stake in a purchase is never less than the gift.
 - **Final months.** A month becomes final at the second partner's mark, with just the entries and shares that it had at both that mark and the first partner's latest. The second mark is refused only if the month has changed between them or lacks an income, and then nothing changes. If the month has changed, the refusal names it and the first partner. Nothing that's entered later changes a final month's entries or shares.
 - **Statements.** A ledger's statement has each of its entries once, and lists just the months that have an entry or a mark, in order. It fails only if an income that it needs is missing.
 - **The balance** is a partner's shares, less the bills that they paid and the settle-ups that they handed over, plus the settle-ups that they were handed. Consumption, stakes and settle-ups each count in their own part of it. What one owes, the other is owed.

@@ -58,6 +58,8 @@ fn add_line(edit started: Journal?, words: [Str]) {
 
 fn Journal.record(edit self, entry: Entry) {
   if edit @proposed is some(changes) {
+    // Moving this line above `resplit` wouldn't help.
+    if entry is :cancel(expense) and expense.is_gift { fail Refusal.cancels_gift }
     :change(change) = entry else reject("only income and agree lines can follow resplit")
     return changes.push(change)
   }

@@ -632,6 +632,8 @@ const bens_rent = "spend 2025-01-01 Ben 2000 rent"
 const no_match =
   "no expense above is left with this kind, date, payer, amount, category and note or name"
 
+const no_gift_back = "a gift can't be cancelled"
+
 fn refused(line: Int, why: Str) -> CommandResult {
   CommandResult { exit_code: 1, stderr: "resplit: line {line}: {why}\n" }
 }
@@ -720,7 +722,7 @@ test "a cancel line that can't be carried out is refused with its number" with s
     ("cancel spend 2025-01-01 Ben 2000.01 rent", refused(4, no_match)),
     ("cancel spend 2025-01-02 Ben 2000 rent", refused(4, no_match)),
     ("cancel spend 2025-01-01 Ann 2000 rent", refused(4, no_match)),
-    ("cancel gift {bens_rent}", refused(4, no_match)),
+    ("cancel gift {bens_rent}", refused(4, no_gift_back)),
     ("cancel settle 2025-01-31 Ann 50", refused(4, no_expense)),
     ("resplit; cancel {bens_rent}", refused(5, "only income and agree lines can follow resplit")),
     (
@@ -739,7 +741,6 @@ test "a cancel line takes back no expense below it, and none of another kind" wi
     expect run_lines("cancel {bens_rent}; {bens_rent}") == refused(2, no_match)
     expect run_lines("buy {sofa}; cancel spend {sofa}") == refused(3, no_match)
     expect run_lines("gift buy {sofa}; cancel buy {sofa}") == refused(3, no_match)
-    expect run_lines("gift buy {sofa}; cancel gift buy {sofa}") == run_lines("")
   })
 }
 
@@ -795,11 +796,13 @@ test "all that's printed is as if each cancelled expense had never been entered"
           kept.push((none, other.line))
         }
         :cancel(slip) => {
-          if kept.find_last_where(((group, _)) => group == slip.group) is some(at) {
+          is_gift = slip is :given_car
+          if not is_gift and kept.find_last_where(((group, _)) => group == slip.group) is some(at) {
             lines.add("cancel {slip.line}; ")
             _ = kept.remove(at)
           } else {
-            expect run_lines("{lines}cancel {slip.line}") == refused(lines.count(";") + 2, no_match)
+            why = if is_gift { no_gift_back } else { no_match }
+            expect run_lines("{lines}cancel {slip.line}") == refused(lines.count(";") + 2, why)
           }
         }
       }
@@ -809,8 +812,6 @@ test "all that's printed is as if each cancelled expense had never been entered"
     expect run_lines(lines + ending, options) == run_lines(never_entered + ending, options)
   })
 }
-
-const no_gift_back = "a gift can't be cancelled"
 
 test "a gift can't be cancelled, so it can't be entered again as a purchase" with scenarios {
   (car, flowers) = ("buy 2025-03-10 Ann 6000 transport car", "gift spend 2025-02-14 Ann 60 flowers")

@@ -1,6 +1,6 @@
 // Follows generated histories from a journal's text to the printed figures.
 import ./journal
-import ./resplit/model { Event, aimed, cancels_nothing, is_stale_mark, model_outcome }
+import ./resplit/model { Event, aimed, cancels_gift, cancels_nothing, is_stale_mark, model_outcome }
 
 fn summary_of(text: Str) -> Text {
   book = journal.parse("partners Ann Ben\n{text}")
@@ -64,7 +64,8 @@ test "the printed balance and stakes agree with the model" (
   var past: List<Event> = [:earn(1, 1, :first, 300), :earn(1, 1, :second, 100)]
   for drawn in history {
     event = aimed(past, drawn)
-    if is_too_late(past, event) or is_stale_mark(past, event) or cancels_nothing(past, event) {
+    is_bad_cancel = cancels_gift(event) or cancels_nothing(past, event)
+    if is_too_late(past, event) or is_stale_mark(past, event) or is_bad_cancel {
       expect summary_of((past + [event]).map(line_for).join("\n")) fails entries.Mistake { .. }
     } else {
       past.push(event)

@@ -11,13 +11,14 @@ import ./statement { Month, SettleUp, Statement }
 import ./terms { Change, Mention, Terms }
 
 // Why a call was refused. The ledger is then as it was.
-pub type Refusal = month_is_final(YearMonth) | total_too_large
+pub type Refusal = month_is_final(YearMonth) | total_too_large | cancels_gift
 
 pub Refusal is Shown {
   fn text(self) -> Text {
     match self {
       :month_is_final(month) => "both partners have marked {month} final"
       :total_too_large => "the amounts add up to more than {Money.units(Int.max_value())}"
+      :cancels_gift => "a gift can't be cancelled"
     }
   }
 }
@@ -250,14 +251,16 @@ pub fn Ledger.add_expense(edit self, expense: Expense) fails Refusal {
 }
 
 // Takes back the last expense entered that matches `expense`, as if it had never been entered. It's
-// refused if the month is final, or else with NoSuchExpense if none matches.
+// refused if that's a gift, or else if the month is final, or else if none matches.
 pub fn Ledger.cancel_expense(edit self, expense: Expense) fails Refusal | NoSuchExpense {
   spec its_month = expense.date.year_month()
 
   claim succeeds
-    == (not (old self).is_final(its_month)
+    == (not expense.is_gift
+      and not (old self).is_final(its_month)
       and any entered in (old self).expenses_in(its_month) { entered.matches(expense) })
-  claim fails Refusal.month_is_final(_) == (old self).is_final(its_month)
+  claim fails Refusal.cancels_gift == expense.is_gift
+  claim fails Refusal.month_is_final(_) == (not expense.is_gift and (old self).is_final(its_month))
   claim if fails { identical(self, old self) }
 
   // Just one expense goes, which is the last that matches.
@@ -281,6 +284,7 @@ pub fn Ledger.cancel_expense(edit self, expense: Expense) fails Refusal | NoSuch
     if (old self).was_marked_in(earlier, its_month) { @was_marked_in(earlier, its_month) }
   }
 
+  if expense.is_gift { fail Refusal.cancels_gift }
   month = expense.date.year_month()
   if @is_final(month) { fail Refusal.month_is_final(month) }
   if not @pages.has(month) { fail NoSuchExpense {} }

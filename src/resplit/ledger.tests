@@ -201,11 +201,18 @@ test "an expense that differs in any one way isn't cancelled" {
     Expense { ..car, asset: "van" },
     Expense { ..car, asset: none },
     Expense { ..car, note: "deposit" },
-    as_gift(car),
   )
   var ledger = ledger_of([car])
   expect ledger.cancel_expense(other) fails NoSuchExpense {}
   expect ledger.statement() == ledger_of([car]).statement()
+}
+
+test "cancelling a gift is refused, whatever was entered, and changes nothing" {
+  car = bought("2025-03-10", :first, 6000, "car")
+  entered = each(car, as_gift(car))
+  var ledger = ledger_of([entered])
+  expect ledger.cancel_expense(as_gift(each(car, tea()))) fails :cancels_gift
+  expect ledger.statement() == ledger_of([entered]).statement()
 }
 
 test "a cancelled expense no longer counts toward the total" {
@@ -301,7 +308,11 @@ test "a month becomes final only as both partners last saw it" (acts: List<Act>)
       }
       :cancel(payer, is_gift) => {
         slip = Expense { ..spent(date, payer, 100, "rent"), is_gift }
-        ledger.cancel_expense(slip) catch NoSuchExpense(_) {}
+        if is_gift {
+          expect ledger.cancel_expense(slip) fails :cancels_gift
+        } else {
+          ledger.cancel_expense(slip) catch NoSuchExpense(_) {}
+        }
       }
       :settle(payer) => ledger.add_settle_up(SettleUp { date: day(date), payer, amount: 0 })
       :earn(earner, is_high) => ledger.apply(earns(earner, date, if is_high { 3000 } else { 1000 }))

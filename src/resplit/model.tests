@@ -59,6 +59,8 @@ fn costs_in(events: [Event], month: MonthNumber) -> List<Cost> {
     .filter_map(event => if event is :spend(cost) and cost.month == month { cost } else { none })
 }
 
+pub fn cancels_gift(event: Event) -> Bool { event is :cancel(cost) and cost.is_gift }
+
 // Whether `event` cancels an expense that isn't there, in a month that's still open.
 pub fn cancels_nothing(past: [Event], event: Event) -> Bool {
   :cancel(cost) = event else return false
@@ -220,6 +222,8 @@ test "the ledger agrees with the model after every event" (generated: List<Event
     event = aimed(past, drawn)
     if is_stale_mark(past, event) {
       expect enter(edit book, event) fails StaleMark { .. }
+    } else if cancels_gift(event) {
+      expect enter(edit book, event) fails :cancels_gift
     } else if cancels_nothing(past, event) {
       expect enter(edit book, event) fails NoSuchExpense {}
     } else {

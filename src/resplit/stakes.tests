@@ -32,3 +32,11 @@ test "a stake that was given stays with whoever received it" {
   expect holdings(ledger) == ["car 0.00 2000.00"]
   expect ledger.statement().owed_by(:second).stakes == 0
 }
+
+test "the giver can't take that stake back" {
+  gift = as_gift(bought("2025-03-10", :first, 6000, "car"))
+  var ledger = Ledger()
+  ledger.add_expense(gift)
+  expect ledger.cancel_expense(gift) fails :cancels_gift
+  expect holdings(ledger) == ["car 0.00 6000.00"]
+}
