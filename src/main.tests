@@ -833,3 +833,54 @@ test "that a gift can't be cancelled comes before any other refusal" with scenar
       == refused(5, no_gift_back)
   })
 }
+
+fn still_owes(debtor: Str, other: Str, amount: Str) -> Text {
+  "{debtor} would still owe {other} {amount}, which the plan doesn't cover."
+}
+
+test "a plan that a correction has ended says what's still owed" with scenarios {
+  lines = "{started}; settle 2025-02-28 Ann 400; cancel {bens_rent}; spend 2025-02-01 Ben 2000 rent"
+  expected = """
+    Ann owes Ben 600.00.
+
+    The plan has nothing to repay.
+    Ann would still owe Ben 600.00, which the plan doesn't cover.
+
+    """
+  with_tool(() => {
+    expect run_lines(lines).stdout.ends_with(expected)
+    expect run_lines("{lines}; plan 2025-03 Ann 400").stdout
+      .ends_with(" -\n\nThe plan ends with 2025-04.\n")
+  })
+}
+
+test "a plan says what it doesn't cover, whoever owes it" with scenarios {
+  in_february = "The plan ends with 2025-02."
+  (lines, ending, remainder) = each(
+    (
+      "spend 2025-02-01 Ann 2000 rent; spend 2025-03-01 Ben 2000 rent",
+      in_february,
+      still_owes("Ann", "Ben", "1,000.00"),
+    ),
+    ("plan 2025-03 Ben 0", in_february, still_owes("Ann", "Ben", "600.00")),
+    (
+      "settle 2025-02-28 Ann 400; resplit; agree 2025-01 0:1",
+      "The plan has nothing to repay.",
+      still_owes("Ben", "Ann", "400.00"),
+    ),
+  )
+  with_tool(() => {
+    expect run_lines("{started}; {lines}").stdout.ends_with("\n{ending}\n{remainder}\n")
+  })
+}
+
+test "a plan that ends even, or says what it leaves unpaid, adds nothing to that" with scenarios {
+  (lines, ending) = each(
+    ("", "ends with 2025-04"),
+    ("spend 2025-02-20 Ben 100 food", "ends with 2025-04"),
+    ("plan 2025-03 Ann 0", "leaves 600.00 unpaid"),
+  )
+  with_tool(() => {
+    expect run_lines("{started}; {lines}").stdout.ends_with("\nThe plan {ending}.\n")
+  })
+}
