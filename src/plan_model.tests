@@ -160,3 +160,63 @@ test "the printed plan agrees with the model after every event" (
     expect printed_section(text + proposed) == model_section(past, is_resplit)
   }
 }
+
+// A journal that opens with a debt and a plan for it, and has each event that isn't refused.
+fn journal_of(opening: (Who, Units, Units), generated: [Event]) -> Text {
+  (debtor, quarter, limit) = opening
+  var past: List<Event> = [:spend(1, debtor.other(), quarter), :plan(2, debtor, limit)]
+  for event in generated {
+    if refusing_month(past, event) is none { past.push(event) }
+  }
+
+  "partners ann ben\n{past.map(event => event.text()).join("")}"
+}
+
+fn bare_words(line: Str) -> List<Text> {
+  line.replace(",", "").trim_suffix(".").words().map(word => "{word}")
+}
+
+// The settle-ups that a section asks for: the one that it tells, and each later row's Extra.
+fn doing_as_told(section: [Text]) -> Text {
+  section
+    .map(line => match bare_words(line) {
+      ["To", "finish", month, giver, "hands", _, amount] => "settle {month}-28 {giver} {amount}\n"
+      [month, payer, _, extra, "-"] => "settle {month}-28 {payer} {extra}\n"
+      else => ""
+    })
+    .join("")
+}
+
+// Who owes whom, as the report words it.
+fn verdict_of(text: Str) -> Text {
+  book = journal.parse(text)
+  printed = report.summary(Preview(book.ledger, book.proposed else []), book.names)
+  printed.lines().last() else panic("there's a verdict")
+}
+
+test "doing as a plan says ends even, or owing just what it said would remain" (
+  opening: (Who, Units, Units),
+  generated: List<Event>,
+  is_resplit: Bool,
+) {
+  proposed = if is_resplit { "resplit\nagree 9999-01 3:1" } else { "" }
+  for end in 0..=generated.size {
+    text = journal_of(opening, generated[..end])
+    section = printed_section(text + proposed)
+    var promised = "ann and ben are even."
+    for line in section {
+      match bare_words(line) {
+        [debtor, "would", "still", "owe", other, amount, ..] =>
+          promised = "{debtor} owes {other} {amount}."
+        ["The", "plan", "leaves", amount, "unpaid"] => {
+          last_line = journal.parse(text).ledger.plan_lines.last() else panic("there's a plan")
+          debtor: Who = if last_line.payer is :first { :ann } else { :ben }
+          promised = "{debtor} owes {debtor.other()} {amount}."
+        }
+        else => {}
+      }
+    }
+
+    expect verdict_of(text + doing_as_told(section) + proposed).replace(",", "") == promised
+  }
+}
