@@ -108,6 +108,11 @@ That sentence is for the *current month*, which is the last that has an expense,
 
 To change the limit or the payer, add another `plan` line, which replaces all earlier ones from its month on. A limit of 0 pauses. A line is refused if its month or a later one is final. It's over for good at the first of its months that its payer begins owing nothing, so a new debt needs a new line. `--limit` and `--from` ignore an adopted plan, and print their forecast last.
 
+So a plan can be over while someone still owes. If they wouldn't be even after the settle-up that they're told and each later row's Extra, the report says what would remain, whoever owes it. A new `plan` line can take that on.
+
+    The plan has nothing to repay.
+    Ann would still owe Ben 600.00, which the plan doesn't cover.
+
 ## The library
 
 It's in src/resplit, and does no input or output. [demo/library.stet](demo/library.stet) is a whole program to start from (`stet run demo/library.stet`). To use the library in another project, run `stet add PATH/src/resplit couple/resplit` there, and import its modules as in `import couple/resplit/ledger`.
@@ -124,7 +129,7 @@ It's in src/resplit, and does no input or output. [demo/library.stet](demo/libra
 | Get the stakes | `stakes.assets(statement)` |
 | Forecast a catch-up | `catch_up.plan(ledger, debt, limit, start, budget)`, with your own budget or `budget.typical_month(statement)` |
 | Adopt, change or pause a plan | `ledger.adopt(PlanLine { from, payer, limit })` |
-| Follow the adopted plan | `adopted.progress(ledger.plan_lines, statement)`, with the ledger's statement or a preview's `after`. It gives the `rows`, the `ending`, and in `finish` any settle-up to pass to `add_settle_up` |
+| Follow the adopted plan | `adopted.progress(ledger.plan_lines, statement)`, with the ledger's statement or a preview's `after`. It gives the `rows`, the `ending`, in `finish` any settle-up to pass to `add_settle_up`, and in `remainder` any debt that the plan doesn't cover |
 
 ## What's proved, and what's tested
 
@@ -145,7 +150,7 @@ Proved of the library, for every call that doesn't panic:
 - **Adopting.** A plan line is refused just if its month or a later one is final. The refusal names the earliest, and then nothing changes. Adopting one changes no entry, share or mark, and so no stake or balance.
 - **An adopted plan's rows.** Each row has the payer of the `plan` line that covers its month, and its Extra is the smaller of that line's limit and its Owed. Owed is the payer's debt for all earlier months, as they really went. But a row for the current month while it's open, or for a later one, counts as repaying just its Extra. Repaid is what the month's entries took off that debt. A line's rows run unbroken from its month, and stop only when it's replaced, when its payer begins a month owing nothing, or for a pause after the current month.
 - **Finishing a month.** If the current month is open and has a row, the settle-up that's given is dated in it and makes Repaid equal Extra, or else they're equal already. Otherwise none is given.
-- **An adopted plan's end.** A plan "ends with" the month of its last row. Repaying each Extra from now on leaves the couple exactly even in that month, if two things hold: the last `plan` line covers it and isn't a pause, and it's either the current month and still open, or a later one. If a plan "leaves" an amount unpaid, that's what the last line's payer would owe after 9999-12.
+- **An adopted plan's end.** A plan "ends with" the month of its last row. Repaying each Extra from now on leaves the couple exactly even in that month, if two things hold: the last `plan` line covers it and isn't a pause, and it's either the current month and still open, or a later one. If a plan "leaves" an amount unpaid, that's what the last line's payer would owe after 9999-12. Otherwise its remainder is exactly what would be owed, and by whom, once the current month (if it's open and has a row) and each later row have repaid their Extra. There's none just if they'd be even.
 
 Proved of the command:
 - If a line is refused, so is the whole journal.
@@ -155,7 +160,6 @@ Proved of the command:
 Where the proofs stop:
 - The rest of reading the journal and printing the answers is only tested. That includes that no line is missed, and that a plan which was worked out is printed.
 - Which names, categories and notes count as the same is only tested. So is that a `cancel` line leaves alone an expense with another note or purchase name.
-- "The plan ends with" a past or final month doesn't mean that they're even. A month is past once a later one is current, even if it's still open, so check the balance.
 - A limit caps only the Extra. The settle-up that finishes a month also covers the payer's own share of its bills and purchases, so it can be far more.
 - A forecast's split is proved against its budget, with one bill for each category. Real spending and its rounding can differ from that.
 - The proofs trust Stet's libraries for dates.
@@ -163,6 +167,6 @@ Where the proofs stop:
 
 Only tested:
 - Against independent models, on generated histories: the typical month's budget, a plan's default start, the notes about unused categories, an adopted plan's printed rows and sentences, including which last sentence it gets, and the whole way from a journal's text to the printed balance and stakes.
-- On generated inputs: that all that's printed is as if each cancelled expense had never been entered, that following the printed forecast leaves the couple even and keeps within the limit, that an adopted plan keeps naming the same last month and ends even in it as they make each settle-up that's printed, and that neither the summary nor an adopted plan overflows at the largest total.
+- On generated inputs: that all that's printed is as if each cancelled expense had never been entered, that following the printed forecast leaves the couple even and keeps within the limit, that an adopted plan keeps naming the same last month and ends even in it as they make each settle-up that's printed, that doing as any printed plan says leaves just what it said would remain, and that neither the summary nor an adopted plan overflows at the largest total.
 - On many combinations: how amounts, remarks, line breaks and invisible characters are read.
 - By examples: use from another project, mistakes in a journal, finishing an earlier month by hand, the budget and default start that the command gives a plan, the exit codes, and the rest of the report, also on sixty years of spending and on a plan that runs to the calendar's end.

@@ -397,7 +397,8 @@ test "an adopted plan has a row for each month until the debt is cleared" with s
     ]
 
     expect run_lines("{debt}; plan 2025-02 Ben 400").stdout
-      == run_lines(debt).stdout + "\nThe plan has nothing to repay.\n"
+      == run_lines(debt).stdout
+        + "\nThe plan has nothing to repay.\n{still_owes("Ann", "Ben", "1,000.00")}\n"
   })
 }
 
@@ -491,8 +492,11 @@ test "a new debt doesn't revive a plan line, but a new line takes it on" with sc
     + "spend 2025-04-01 Ben 100 food"
   with_tool(() => {
     expect run_lines(lines).stdout.contains("\nAnn owes Ben 950.00.\n")
-    expect adopted_section(lines)
-      == ["2025-02 Ann 1,000.00 400.00 1,100.00", "The plan ends with 2025-02."]
+    expect adopted_section(lines) == [
+      "2025-02 Ann 1,000.00 400.00 1,100.00",
+      "The plan ends with 2025-02.",
+      still_owes("Ann", "Ben", "950.00"),
+    ]
     expect adopted_section("{lines}; plan 2025-04 Ann 600") == [
       "2025-02 Ann 1,000.00 400.00 1,100.00",
       "2025-04 Ann 900.00 600.00 -50.00",
@@ -515,8 +519,10 @@ test "a resplit lengthens an adopted plan, or does away with it" with scenarios 
       "The plan ends with 2025-05.",
     ]
 
-    expect run_lines("{lines} 0:1").stdout
-      .ends_with("\nBen owes Ann 400.00.\n\nThe plan has nothing to repay.\n")
+    expect run_lines("{lines} 0:1").stdout.ends_with(
+      "\nBen owes Ann 400.00.\n\nThe plan has nothing to repay.\n"
+        + "{still_owes("Ben", "Ann", "400.00")}\n"
+    )
   })
 }
 

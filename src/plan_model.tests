@@ -92,8 +92,9 @@ fn model_section(events: [Event], is_resplit: Bool) -> List<Text> {
   }
 
   left = owed_after(counted, last_payer)
+  is_unpaid = left > 0 and not over.has(last_line)
   sentences.push(
-    if left > 0 and not over.has(last_line) {
+    if is_unpaid {
       "The plan leaves {figure(left)} unpaid."
     } else if last_row > 0 {
       "The plan ends with {written(last_row)}."
@@ -101,6 +102,13 @@ fn model_section(events: [Event], is_resplit: Bool) -> List<Text> {
       "The plan has nothing to repay."
     }
   )
+
+  if left != 0 and not is_unpaid {
+    debtor = if left > 0 { last_payer } else { last_payer.other() }
+    sentences.push(
+      "{debtor} would still owe {debtor.other()} {figure(left.abs())}, which the plan doesn't cover."
+    )
+  }
 
   if rows.is_empty() { return sentences }
   heading: List<Text> = ["Adopted plan", "Month Payer Owed Extra Repaid"]

@@ -8,7 +8,7 @@ import ./resplit/expenses { Expense }
 import ./resplit/preview { Preview }
 import ./resplit/shares { Money, Partner }
 import ./resplit/stakes
-import ./resplit/statement { Statement }
+import ./resplit/statement { Debt, Statement }
 
 fn money(amount: Money) -> Text { amount.text().with_commas() }
 
@@ -152,7 +152,9 @@ pub fn adopted_plan(progress: Progress, names: Names) -> Text {
   var text = ""
   if not progress.rows.is_empty() { text.add("{adopted_months(progress.rows, names)}\n") }
   if progress.finish is some(finish) { text.add(how_to_finish(finish, names)) }
-  text + how_it_ends(progress.ending)
+  text.add(how_it_ends(progress.ending))
+  if progress.remainder is some(debt) { text.add(what_would_remain(debt, names)) }
+  text
 }
 
 fn adopted_months(planned: [Row], names: Names) -> Text {
@@ -179,4 +181,9 @@ fn how_it_ends(ending: Ending) -> Text {
     :ends_with(month) => "The plan ends with {month}."
     :nothing_to_repay => "The plan has nothing to repay."
   })
+}
+
+fn what_would_remain(debt: Debt, names: Names) -> Text {
+  (debtor, other) = (names.of(debt.debtor), names.of(debt.debtor.other()))
+  sentence("{debtor} would still owe {other} {money(debt.amount)}, which the plan doesn't cover.")
 }

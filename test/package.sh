@@ -25,6 +25,7 @@ import couple/resplit/ledger { NoSuchExpense, StaleMark }
 import couple/resplit/preview { Preview }
 import couple/resplit/shares { Partner, Ratio, Shares }
 import couple/resplit/stakes
+import couple/resplit/statement { Debt }
 import couple/resplit/terms { Mention }
 
 test "a car is resplit" {
@@ -74,6 +75,10 @@ test "an adopted plan gives the figures that the command prints" {
     finish: :settle(SettleUp { date: february.last_day(), payer: :first, amount: 100 }),
     ending: :ends_with(april),
   }
+
+  book.adopt(PlanLine { from: march, payer: :second, limit: 0 })
+  expect adopted.progress(book.plan_lines, book.statement())?.remainder
+    == Debt { debtor: :first, amount: 600 }
 }
 
 test "cancelling an expense gives the figures that the command prints" {

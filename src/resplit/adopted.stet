@@ -3,7 +3,7 @@ pub module
 
 import time { YearMonth }
 import ./shares { Amount, Money, Partner }
-import ./statement { SettleUp, Statement, shortfall }
+import ./statement { Debt, SettleUp, Statement, as_debt, shortfall }
 
 // From the month `from`, `payer` repays what they owe, with at most `limit` extra in a month. A
 // limit of 0 pauses. A line replaces all earlier ones from its month on.
@@ -30,6 +30,8 @@ pub data Progress {
   rows: List<Row> = [],
   finish: Finish? = none,  // For the current month, if it's open and has a row.
   ending: Ending = :nothing_to_repay,
+  // What would be owed after `finish` and each later row's extra, unless `ending` gives it.
+  remainder: Debt? = none,
 }
 
 const end_of_calendar: YearMonth = YearMonth { year: 9999, month: 12 }
@@ -167,6 +169,15 @@ fn opening_debt(statement: Statement, start: YearMonth) -> Money {
   owed
 }
 
+// What the entries of `start` and all later months add to the first partner's debt.
+fn added_from(statement: Statement, start: YearMonth) -> Money {
+  claim result.units
+    == owed_before(statement, number(end_of_calendar) + 1, :first)
+      - owed_before(statement, number(start), :first)
+
+  statement.owed_by(:first).total() - opening_debt(statement, start)
+}
+
 // `due` is how much more `payer` has to repay in `month`. It's negative if they've repaid too much.
 fn finish_month(month: YearMonth, payer: Partner, due: Money) -> Finish {
   if due == 0 { return :on_plan(month) }
@@ -246,6 +257,17 @@ pub fn progress(lines: [PlanLine], statement: Statement) -> Progress? {
     }
   }
 
+  // Doing as the plan says leaves them even, or owing just what it says would remain.
+  claim if result is some(found) {
+    end = number(end_of_calendar) + 1
+    if found.remainder is some(debt) {
+      found.ending is not :unpaid(_)
+        and debt.amount.units == would_owe(statement, found.rows, end, debt.debtor)
+    } else {
+      found.ending is :unpaid(_) or would_owe(statement, found.rows, end, :first) == 0
+    }
+  }
+
   // If the plan ends under its last line, in a month yet to be finished, following it ends even.
   claim if result?.ending is some(:ends_with(month)) {
     if lines.last() is some(latest)
@@ -265,6 +287,7 @@ pub fn progress(lines: [PlanLine], statement: Statement) -> Progress? {
 
   var rows = List<Row>(), finish: Finish? = none
   var first_owes = opening_debt(statement, start), is_over = false
+  var added_later: Money = 0  // By the entries of the months from when the last line is over.
   for passed in 0..start.months_until(end_of_calendar) + 1 {
     invariant first_owes.units == would_owe(statement, rows, number(start) + passed, :first)
     invariant every at, row in rows {
@@ -319,7 +342,10 @@ pub fn progress(lines: [PlanLine], statement: Statement) -> Progress? {
     line = lines.last_where(each => each.from <= month) else panic("a line begins at the start")
     owed = as_owed_by(line.payer, first_owes)
     is_over = owed <= 0 or (is_over and line.from < month)
-    if is_over and last_line.from <= month { break }
+    if is_over and last_line.from <= month {
+      added_later = added_from(statement, month)
+      break
+    }
 
     movement = moved.get(month) else 0
     is_ahead = month > current.month
@@ -346,5 +372,7 @@ pub fn progress(lines: [PlanLine], statement: Statement) -> Progress? {
   }
 
   // If the last line is over, the loop stopped at a month that its payer began owing nothing.
-  Progress { ending: ending(rows, as_owed_by(last_line.payer, first_owes)), rows, finish }
+  how_it_ends = ending(rows, as_owed_by(last_line.payer, first_owes))
+  remainder = if how_it_ends is :unpaid(_) { none } else { as_debt(first_owes + added_later) }
+  Progress { rows, finish, ending: how_it_ends, remainder }
 }

@@ -117,3 +117,19 @@ test "a line that's over leaves nothing unpaid, whatever is owed later" {
   book.add_expense(spent("2025-03-01", :second, 2000, "rent"))
   expect progress_of(book).ending == :ends_with(month_of("2025-02"))
 }
+
+test "what's owed when the last line is over is the remainder" {
+  var book = started()
+  expect progress_of(book).remainder is none
+  book.adopt(repays(:second, "2025-03", 0))
+  expect progress_of(book).remainder == Debt { debtor: :first, amount: 600 }
+}
+
+test "so is too much repaid in the calendar's last month" {
+  var book = started()
+  book.adopt(repays(:first, "2025-02", 0))
+  book.add_settle_up(SettleUp { date: day("9999-12-31"), payer: :first, amount: 1000.01 })
+  for partner in Partner.all { book.mark_final(month_of("9999-12"), partner) }
+  expect progress_of(book).ending == :ends_with(month_of("9999-12"))
+  expect progress_of(book).remainder == Debt { debtor: :second, amount: 0.01 }
+}

@@ -133,6 +133,12 @@ pub proof fn balances_cancel(statement: Statement) {
 
 pub data Debt { debtor: Partner, amount: Amount } where amount > 0
 
+// `first_owes` is negative if it's the second partner who owes. It's none if they're even.
+internal fn as_debt(first_owes: Money) -> Debt? {
+  if first_owes == 0 { return none }
+  Debt { debtor: if first_owes > 0 { :first } else { :second }, amount: first_owes.abs() }
+}
+
 // Who owes the other how much. It's none if they're even.
 pub fn Statement.debt(self) -> Debt? {
   claim @months.sum(month => shortfall(month, :first)) == match result {
@@ -140,7 +146,5 @@ pub fn Statement.debt(self) -> Debt? {
     some(debt) => if debt.debtor is :first { debt.amount.units } else { -debt.amount.units }
   }
 
-  owed = @owed_by(:first).total()
-  if owed == 0 { return none }
-  Debt { debtor: if owed > 0 { :first } else { :second }, amount: owed.abs() }
+  as_debt(@owed_by(:first).total())
 }
