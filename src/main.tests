@@ -890,3 +890,48 @@ test "a plan that ends even, or says what it leaves unpaid, adds nothing to that
     expect run_lines("{started}; {lines}").stdout.ends_with("\nThe plan {ending}.\n")
   })
 }
+
+const end_it_now = "plan 2025-02 Ann 1000.00"
+const offer = "To end the plan now instead, add the line: {end_it_now}"
+
+test "a payer who pays off early is offered the line that ends the plan" with scenarios {
+  lines = "{started}; settle 2025-02-10 Ann 1000"
+  with_tool(() => {
+    expect adopted_section(lines) == [
+      "2025-02 Ann 1,000.00 400.00 1,000.00",
+      "2025-03 Ann 600.00 400.00 -",
+      "2025-04 Ann 200.00 200.00 -",
+      "To finish 2025-02, Ben hands Ann 600.00.",
+      "The plan ends with 2025-04.",
+      offer,
+    ]
+
+    expect adopted_section("{lines}; {end_it_now}")[1..]
+      == ["2025-02 is on plan.", "The plan ends with 2025-02."]
+    expect adopted_section("{started}; settle 2025-02-10 Ann 999.99").last()
+      == "The plan ends with 2025-04."
+    expect adopted_section("{lines}; final 2025-02 Ann; final 2025-02 Ben").last()
+      == "The plan ends with 2025-02."
+  })
+}
+
+test "so is one whose bills repaid more than the debt" with scenarios {
+  lines = "{started}; spend 2025-02-01 Ann 2200 rent"
+  with_tool(() => {
+    expect adopted_section(lines)[3..]
+      == ["To finish 2025-02, Ben hands Ann 700.00.", "The plan ends with 2025-04.", offer]
+    expect adopted_section("{lines}; {end_it_now}")[1..]
+      == ["To finish 2025-02, Ben hands Ann 100.00.", "The plan ends with 2025-02."]
+  })
+}
+
+test "the offer comes last, even after a pause or a remainder" with scenarios {
+  (line, last_sentence) = each(
+    ("plan 2025-02 Ann 0", "The plan leaves 1,000.00 unpaid."),
+    ("plan 2025-02 Ann 400; plan 2025-03 Ben 0", still_owes("Ann", "Ben", "600.00")),
+  )
+  with_tool(() => {
+    expect run_lines("{bens_rent}; {line}; settle 2025-02-10 Ann 1000").stdout
+      .ends_with("\n{last_sentence}\n{offer}\n")
+  })
+}
