@@ -5,6 +5,7 @@ import ./journal
 import ./report
 import ./resplit/adopted
 import ./resplit/preview { Preview }
+import ./resplit/shares { Money }
 
 type Who = ann | ben
 
@@ -184,6 +185,8 @@ fn bare_words(line: Str) -> List<Text> {
   line.replace(",", "").trim_suffix(".").words().map(word => "{word}")
 }
 
+fn amount_in(word: Str) -> Money { Money.read(word) else panic("that isn't an amount") }
+
 // The settle-ups that a section asks for: the one that it tells, and each later row's Extra.
 fn doing_as_told(section: [Text]) -> Text {
   section
@@ -226,5 +229,35 @@ test "doing as a plan says ends even, or owing just what it said would remain" (
     }
 
     expect verdict_of(text + doing_as_told(section) + proposed).replace(",", "") == promised
+  }
+}
+
+test "once a month has repaid all that was owed, the plan shows a way to end even in it" (
+  opening: (Who, Units, Units),
+  generated: List<Event>,
+  is_resplit: Bool,
+) {
+  proposed = if is_resplit { "resplit\nagree 9999-01 3:1" } else { "" }
+  for end in 0..=generated.size {
+    var text = journal_of(opening, generated[..end])
+    section = printed_section(text + proposed)
+
+    // Only a month that's current and open can still be finished.
+    if not section.any(line => line.starts_with("To finish") or line.ends_with("on plan.")) {
+      continue
+    }
+
+    rows = section.filter(line => line.starts_with("9999") and not line.ends_with("."))
+    current = rows.last_where(row => not row.ends_with("-")) else panic("it has a row")
+    [month, _, owed, _, repaid] = bare_words(current) else panic("that isn't a row")
+    if amount_in(repaid) < amount_in(owed) { continue }
+
+    for line in section {
+      if line.cut_text("add the line: ").1 is some(offered) { text.add("{offered}\n") }
+    }
+
+    then = printed_section(text + proposed)
+    expect then.last() == "The plan ends with {month}."
+    expect verdict_of(text + doing_as_told(then) + proposed) == "ann and ben are even."
   }
 }
