@@ -16,6 +16,7 @@ None.
 10. Once an expense is cancelled, every figure is what it would be had that expense never been entered. Rule 3 comes first: a final month's expense can't be cancelled, and a mark doesn't cover a month that has since lost an expense that it had.
 11. Each cancelling takes back exactly one expense, and one that's refused changes nothing.
 12. If we do as an adopted plan says, we end exactly even, or owing exactly what it said would remain.
+13. If we add the line that's offered, and make any settle-up that we're then told, we're exactly even in that month.
 
 ## Other rules
 - Until an agreement covers an expense, it's split evenly. Where agreements overlap, the one entered last wins.
@@ -48,6 +49,7 @@ None.
 - The month in which a `plan` line is over has no row. That holds for a paused line too, and for one whose payer owes nothing when it begins.
 - A `plan` line doesn't outdate a mark.
 - Only the current month is given a settle-up. If an earlier one falls short, the plan may end later than it said.
+- The `plan` line that's offered leaves out any invisible characters of its payer's name. If that would leave nothing, or a lone `#`, it adds a zero-width space, so that a journal accepts it.
 - A current month that has no row counts as it really went. So spending before a plan begins can move its end.
 - A paused month has a row up to the current month, and none after it. While it's current and open, we're told the settle-up that keeps the debt as it was.
 - An adopted plan "leaves" an amount unpaid if its last line isn't over by 9999-12, and that line's payer would still owe afterward. That's no error. Otherwise it "ends with" its last row, or has "nothing to repay" if it has no row. Only those two are followed by what would still be owed.

@@ -106,6 +106,14 @@ So Ann hands Ben 100, and they add `settle 2025-02-28 Ann 100`, **dated in the m
 
 That sentence is for the *current month*, which is the last that has an expense, a settle-up or both marks, and no other month is given one. To finish an earlier month that's still open, as when rent was entered ahead, the payer hands over its row's Extra less its Repaid, **dated in that month**. If that's negative, it goes the other way. In a month with no entry at all, the payer hands over just its Extra. Earlier months count as they really went, so a shortfall is simply still owed. The later rows suppose that each month from the current one repays just its Extra, unless it's already final.
 
+Nothing shows whether a payer meant to pass their limit. So if the current month is open and has repaid all of its Owed, while its Extra is less, they're still told how to keep to the plan, and are also offered a way out. Here Ann has handed over the whole 1,000 in February:
+
+    To finish 2025-02, Ben hands Ann 600.00.
+    The plan ends with 2025-04.
+    To end the plan now instead, add the line: plan 2025-02 Ann 1000.00
+
+If they add that line (above any `resplit`), run the report again and make any settle-up that it then gives, they're even in that month.
+
 To change the limit or the payer, add another `plan` line, which replaces all earlier ones from its month on. A limit of 0 pauses. A line is refused if its month or a later one is final. It's over for good at the first of its months that its payer begins owing nothing, so a new debt needs a new line. `--limit` and `--from` ignore an adopted plan, and print their forecast last.
 
 So a plan can be over while someone still owes. If they wouldn't be even after the settle-up that they're told and each later row's Extra, the report says what would remain, whoever owes it. A new `plan` line can take that on.
@@ -129,7 +137,7 @@ It's in src/resplit, and does no input or output. [demo/library.stet](demo/libra
 | Get the stakes | `stakes.assets(statement)` |
 | Forecast a catch-up | `catch_up.plan(ledger, debt, limit, start, budget)`, with your own budget or `budget.typical_month(statement)` |
 | Adopt, change or pause a plan | `ledger.adopt(PlanLine { from, payer, limit })` |
-| Follow the adopted plan | `adopted.progress(ledger.plan_lines, statement)`, with the ledger's statement or a preview's `after`. It gives the `rows`, the `ending`, in `finish` any settle-up to pass to `add_settle_up`, and in `remainder` any debt that the plan doesn't cover |
+| Follow the adopted plan | `adopted.progress(ledger.plan_lines, statement)`, with the ledger's statement or a preview's `after`. It gives the `rows`, the `ending`, in `finish` any settle-up to pass to `add_settle_up`, in `remainder` any debt that the plan doesn't cover, and in `payoff` any line to pass to `adopt` to end it now |
 
 ## What's proved, and what's tested
 
@@ -150,6 +158,7 @@ Proved of the library, for every call that doesn't panic:
 - **Adopting.** A plan line is refused just if its month or a later one is final. The refusal names the earliest, and then nothing changes. Adopting one changes no entry, share or mark, and so no stake or balance.
 - **An adopted plan's rows.** Each row has the payer of the `plan` line that covers its month, and its Extra is the smaller of that line's limit and its Owed. Owed is the payer's debt for all earlier months, as they really went. But a row for the current month while it's open, or for a later one, counts as repaying just its Extra. Repaid is what the month's entries took off that debt. A line's rows run unbroken from its month, and stop only when it's replaced, when its payer begins a month owing nothing, or for a pause after the current month.
 - **Finishing a month.** If the current month is open and has a row, the settle-up that's given is dated in it and makes Repaid equal Extra, or else they're equal already. Otherwise none is given.
+- **Paying off early.** A line is offered just if the current month is open, and has a row whose Repaid is at least its Owed and whose Extra is less. It has that row's month, payer and Owed. With it added, the plan ends with that month, and finishing the month leaves them exactly even.
 - **An adopted plan's end.** A plan "ends with" the month of its last row. Repaying each Extra from now on leaves the couple exactly even in that month, if two things hold: the last `plan` line covers it and isn't a pause, and it's either the current month and still open, or a later one. If a plan "leaves" an amount unpaid, that's what the last line's payer would owe after 9999-12. Otherwise its remainder is exactly what would be owed, and by whom, once the current month (if it's open and has a row) and each later row have repaid their Extra. There's none just if they'd be even.
 
 Proved of the command:
@@ -167,6 +176,6 @@ Where the proofs stop:
 
 Only tested:
 - Against independent models, on generated histories: the typical month's budget, a plan's default start, the notes about unused categories, an adopted plan's printed rows and sentences, including which last sentence it gets, and the whole way from a journal's text to the printed balance and stakes.
-- On generated inputs: that all that's printed is as if each cancelled expense had never been entered, that following the printed forecast leaves the couple even and keeps within the limit, that an adopted plan keeps naming the same last month and ends even in it as they make each settle-up that's printed, that doing as any printed plan says leaves just what it said would remain, and that neither the summary nor an adopted plan overflows at the largest total.
+- On generated inputs: that all that's printed is as if each cancelled expense had never been entered, that following the printed forecast leaves the couple even and keeps within the limit, that an adopted plan keeps naming the same last month and ends even in it as they make each settle-up that's printed, that doing as any printed plan says leaves just what it said would remain, that adding the printed `plan` line ends even, and that neither the summary nor an adopted plan overflows at the largest total.
 - On many combinations: how amounts, remarks, line breaks and invisible characters are read.
 - By examples: use from another project, mistakes in a journal, finishing an earlier month by hand, the budget and default start that the command gives a plan, the exit codes, and the rest of the report, also on sixty years of spending and on a plan that runs to the calendar's end.

@@ -5,7 +5,7 @@ import ./resplit/adopted { PlanLine }
 import ./resplit/expenses { Category, Expense }
 import ./resplit/incomes { Income }
 import ./resplit/shares { Amount, Money, Partner, Ratio }
-import ./resplit/spelling { name_key }
+import ./resplit/spelling { name_key, without_invisible }
 import ./resplit/statement { SettleUp }
 import ./resplit/terms { Agreement, Change, Mention, Rule, Scope }
 
@@ -75,6 +75,14 @@ pub fn read_entry(words: [Str], names: Names) -> Entry {
     else =>
       reject("expected spend, buy, gift, cancel, settle, income, agree, final, plan or resplit")
   }
+}
+
+// Writes `line` so that it can be copied from the report into the journal. The report would show
+// some invisible characters as U+FFFD, which makes another name.
+pub fn write_plan(line: PlanLine, names: Names) -> Text {
+  var payer = without_invisible(names.of(line.payer))
+  if words_of("plan {payer}").size == 1 { payer.add("\u{200b}") }  // It was empty, or a lone #.
+  "plan {line.from} {payer} {line.limit}"
 }
 
 fn read_gift_or_expense(words: [Str], names: Names) -> Expense {

@@ -622,7 +622,8 @@ test "making each settle-up that we're told ends even, in the month that the pla
         lines.add("; {verb} {month}-02 {payer} {Money.units(cents)} home things")
       }
 
-      section = adopted_section(lines)
+      // Bills may repay the whole debt, but this couple keeps to the plan.
+      section = adopted_section(lines).filter(line => not line.starts_with("To end the plan now"))
       expect section.last() == promise
       lines.add(settle_as_told(section))
       if marks_final { lines.add("; final {month} Ann; final {month} Ben") }

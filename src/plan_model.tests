@@ -73,7 +73,7 @@ fn model_section(events: [Event], is_resplit: Bool) -> List<Text> {
 
   // What each month counts as having repaid, and for whom.
   var counted = List<(Who, Int)>(), over = Set<Int>()
-  var rows = List<Text>(), sentences = List<Text>(), last_row = 0
+  var rows = List<Text>(), sentences = List<Text>(), last_row = 0, offer: Text? = none
   for month in 1..=8 {
     counted.push((:ann, really_repaid(events, is_resplit, month, :ann)))
     (line, payer, limit) = covering.get(month) else continue
@@ -85,6 +85,10 @@ fn model_section(events: [Event], is_resplit: Bool) -> List<Text> {
     is_open_now = month == current and not events.has(:both_mark(month))
     if is_open_now or month > current { counted[month - 1] = (payer, extra) }
     if is_open_now { sentences.push(told(month, payer, extra - repaid)) }
+    if is_open_now and repaid >= owed and extra < owed {
+      offer = "plan {written(month)} {payer} {owed}.00"
+    }
+
     if month > current and limit == 0 { continue }
 
     shown = if month > current { "-" } else { figure(repaid) }
@@ -109,6 +113,10 @@ fn model_section(events: [Event], is_resplit: Bool) -> List<Text> {
     sentences.push(
       "{debtor} would still owe {debtor.other()} {figure(left.abs())}, which the plan doesn't cover."
     )
+  }
+
+  if offer is some(line) {
+    sentences.push("To end the plan now instead, add the line: {line}")
   }
 
   if rows.is_empty() { return sentences }

@@ -1,7 +1,7 @@
 // Puts the library's answers into words and tables.
 import printf
 import unicode { Align }
-import ./entries { Names }
+import ./entries { Names, write_plan }
 import ./resplit/adopted { Ending, Finish, Progress, Row }
 import ./resplit/catch_up { Step }
 import ./resplit/expenses { Expense }
@@ -154,6 +154,10 @@ pub fn adopted_plan(progress: Progress, names: Names) -> Text {
   if progress.finish is some(finish) { text.add(how_to_finish(finish, names)) }
   text.add(how_it_ends(progress.ending))
   if progress.remainder is some(debt) { text.add(what_would_remain(debt, names)) }
+  if progress.payoff is some(line) {
+    text.add(sentence("To end the plan now instead, add the line: {write_plan(line, names)}"))
+  }
+
   text
 }
 

@@ -155,14 +155,18 @@ test "a journal can't send control characters to the terminal" {
   expect not report.contains("\u{1b}")
 }
 
+fn adopted_plan_of(text: Str) -> Text {
+  book = journal.parse(text)
+  progress = adopted.progress(book.ledger.plan_lines, book.ledger.statement()) else panic("no plan")
+  adopted_plan(progress, book.names)
+}
+
 test "nor can the names in an adopted plan" {
   (ann, ben) = ("Ann\u{1b}[2J", "Ben\u{1b}[2J")
-  book = journal.parse(
+  printed = adopted_plan_of(
     "partners {ann} {ben}\nsettle 2025-01-01 {ben} 9\nsettle 2025-02-01 {ben} 1\n"
       + "plan 2025-02 {ann} 5"
   )
-  progress = adopted.progress(book.ledger.plan_lines, book.ledger.statement()) else panic("no plan")
-  printed = adopted_plan(progress, book.names)
   expect printed.contains("To finish") and not printed.contains("\u{1b}")
 }
 
@@ -191,6 +195,21 @@ test "a journal that looks the same has the same report, or is refused" {
     report = summary_of(first_line + varied) catch entries.Mistake(_) { continue }
     expect report == expected
   }
+}
+
+test "the line that's offered can be added, whatever is unseen in its payer's name" {
+  char = each(unseen)
+  ann = "{each("Ann", "#", "")}{char}"
+  text = "partners {ann} Ben\nsettle 2025-01-01 Ben 1000\nplan 2025-02 {ann} 400\n"
+    + "settle 2025-02-10 {ann} 1000\n"
+  if char is ' ' and not ann.starts_with("Ann") {
+    expect journal.parse(text) fails entries.Mistake { .. }
+    return
+  }
+
+  offered = adopted_plan_of(text).cut_text("add the line: ").1 else panic("no line is offered")
+  expect adopted_plan_of(text + offered)
+    .ends_with("\n2025-02 is on plan.\nThe plan ends with 2025-02.\n")
 }
 
 table Word     | spelling: Str | category: Int {

@@ -79,6 +79,10 @@ test "an adopted plan gives the figures that the command prints" {
   book.adopt(PlanLine { from: march, payer: :second, limit: 0 })
   expect adopted.progress(book.plan_lines, book.statement())?.remainder
     == Debt { debtor: :first, amount: 600 }
+
+  book.add_settle_up(SettleUp { date, payer: :first, amount: 700 })
+  expect adopted.progress(book.plan_lines, book.statement())?.payoff
+    == PlanLine { from: february, payer: :first, limit: 1000 }
 }
 
 test "cancelling an expense gives the figures that the command prints" {

@@ -32,6 +32,9 @@ pub data Progress {
   ending: Ending = :nothing_to_repay,
   // What would be owed after `finish` and each later row's extra, unless `ending` gives it.
   remainder: Debt? = none,
+  // The line that would end the plan now, if the month to finish has repaid all that was owed and
+  // its extra is less.
+  payoff: PlanLine? = none,
 }
 
 const end_of_calendar: YearMonth = YearMonth { year: 9999, month: 12 }
@@ -112,6 +115,24 @@ pub spec fn finishes(finish: Finish, row: Row) -> Bool {
       and due.amount > 0
       and repaid.units - due.owed_by(row.payer).units == row.extra.units
   }
+}
+
+// Whether the month of `row` can still be finished, and has repaid a debt that its extra wouldn't.
+pub spec fn pays_off_early(statement: Statement, row: Row) -> Bool {
+  is_unfinished(statement, row.month)
+    and row.repaid is some(repaid)
+    and repaid >= row.owed
+    and row.extra < row.owed
+}
+
+// Whether `line` begins in the current month, while it's open, with its payer's whole debt as
+// limit.
+pub spec fn repays_all_now(statement: Statement, line: PlanLine) -> Bool {
+  statement.current_month() is some(now)
+    and now.month == line.from
+    and not now.is_final
+    and line.limit > 0
+    and line.limit.units == owed_before(statement, number(line.from), line.payer)
 }
 
 proof fn month_adds_its_entries(statement: Statement, month: YearMonth) {
@@ -243,6 +264,20 @@ pub fn progress(lines: [PlanLine], statement: Statement) -> Progress? {
     }
   }
 
+  // A line is offered just if that month has paid off early, and it has that row's figures.
+  claim (result?.payoff is not none) == any row in rows_of { pays_off_early(statement, row) }
+  claim every row in rows_of {
+    if pays_off_early(statement, row) {
+      result?.payoff == PlanLine { from: row.month, payer: row.payer, limit: row.owed }
+    }
+  }
+
+  // It's for the whole debt, and a plan whose last line is like that ends with that line's month.
+  claim if result?.payoff is some(offered) { repays_all_now(statement, offered) }
+  claim if lines.last() is some(latest) and repays_all_now(statement, latest) {
+    result?.ending == :ends_with(latest.from)
+  }
+
   claim if result is some(found) {
     match found.ending {
       :unpaid(left) => left > 0
@@ -285,7 +320,7 @@ pub fn progress(lines: [PlanLine], statement: Statement) -> Progress? {
   start = lines.map(line => line.from).min() else panic("there's a line")
   moved = movements(statement)
 
-  var rows = List<Row>(), finish: Finish? = none
+  var rows = List<Row>(), finish: Finish? = none, payoff: PlanLine? = none
   var first_owes = opening_debt(statement, start), is_over = false
   var added_later: Money = 0  // By the entries of the months from when the last line is over.
   for passed in 0..start.months_until(end_of_calendar) + 1 {
@@ -333,11 +368,24 @@ pub fn progress(lines: [PlanLine], statement: Statement) -> Progress? {
         and if is_unfinished(statement, row.month) { as_owed_by(last_line.payer, first_owes) >= 0 }
     }
 
+    // Nothing is supposed until the current month, and a line that repays all then has just one
+    // row.
+    invariant if number(start) + passed <= number(current.month) {
+      first_owes.units == owed_before(statement, number(start) + passed, :first)
+    }
+
+    invariant if payoff is some(offered) { repays_all_now(statement, offered) }
+    invariant if repays_all_now(statement, last_line)
+        and number(current.month) < number(start) + passed {
+      first_owes == 0 and number(current.month) + 1 == number(start) + passed
+    }
+
     month = start.plus_months(passed) else panic("it's within the calendar")
     prove number(month) == number(start) + passed
     proof month_adds_its_entries(statement, month)
     proof repayments_cancel(statement, month)
     proof debts_cancel(statement, rows, number(month))
+    proof debts_cancel(statement, [], number(month))
 
     line = lines.last_where(each => each.from <= month) else panic("a line begins at the start")
     owed = as_owed_by(line.payer, first_owes)
@@ -366,6 +414,9 @@ pub fn progress(lines: [PlanLine], statement: Statement) -> Progress? {
 
     is_under_way = month == current.month and not current.is_final
     if is_under_way { finish = finish_month(month, line.payer, extra - repaid) }
+    if is_under_way and extra < owed <= repaid {
+      payoff = PlanLine { from: month, payer: line.payer, limit: owed }
+    }
 
     // A month that can still be finished is supposed to repay just its extra.
     first_owes -= as_owed_by(line.payer, if is_under_way or is_ahead { extra } else { repaid })
@@ -374,5 +425,14 @@ pub fn progress(lines: [PlanLine], statement: Statement) -> Progress? {
   // If the last line is over, the loop stopped at a month that its payer began owing nothing.
   how_it_ends = ending(rows, as_owed_by(last_line.payer, first_owes))
   remainder = if how_it_ends is :unpaid(_) { none } else { as_debt(first_owes + added_later) }
-  Progress { rows, finish, ending: how_it_ends, remainder }
+  Progress { rows, finish, ending: how_it_ends, remainder, payoff }
+}
+
+// If they add the line that's offered and finish its month, the plan ends there with them even.
+pub proof fn payoff_ends_even(lines: [PlanLine], statement: Statement, extended: [PlanLine]) {
+  require progress(lines, statement)?.payoff is some(offered) and extended == lines + [offered]
+
+  claim progress(extended, statement) is some(then)
+    and then.ending == :ends_with(extended[lines.size].from)
+    and would_owe(statement, then.rows, number(extended[lines.size].from) + 1, :first) == 0
 }

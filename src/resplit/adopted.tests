@@ -133,3 +133,14 @@ test "so is too much repaid in the calendar's last month" {
   expect progress_of(book).ending == :ends_with(month_of("9999-12"))
   expect progress_of(book).remainder == Debt { debtor: :second, amount: 0.01 }
 }
+
+test "adopting the line that's offered ends the plan in the current month" {
+  var book = started()
+  book.add_settle_up(SettleUp { date: day("2025-02-10"), payer: :first, amount: 1000 })
+  offered = progress_of(book).payoff else panic("no line is offered")
+  expect offered == repays(:first, "2025-02", 1000)
+
+  book.adopt(offered)
+  expect figures(book) == ["2025-02 1000 1000 1000"]
+  expect progress_of(book).payoff is none
+}
