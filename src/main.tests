@@ -936,3 +936,23 @@ test "the offer comes last, even after a pause or a remainder" with scenarios {
       .ends_with("\n{last_sentence}\n{offer}\n")
   })
 }
+
+test "a control character doesn't take rent out of its agreement" with scenarios {
+  control = each("\u{7f}", "\u{0}", "\u{8}", "\u{1a}", "\u{9f}")
+  lines = "agree 2025-01 9:1 rent; {bens_rent}; spend 2025-02-01 Ben 2000 rent{control}"
+  with_tool(() => {
+    expect run_lines(lines).stdout.ends_with("\nAnn owes Ben 3,600.00.\n")
+  })
+}
+
+test "nor does it make another purchase, partner or note, or a category" with scenarios {
+  car = "buy 2025-01-01 Ben 100 transport car; buy 2025-01-01 Ben\u{7f} 100 transport c\u{7f}ar"
+  food = "spend 2025-01-01 Ben 100 food market"
+  with_tool(() => {
+    expect row_of(run_lines(car).stdout, "car") == "car 200.00 100.00 100.00 -"
+    expect run_lines("{food}\u{7f}; cancel {food}") == run_lines("")
+
+    no_category = run_lines("spend 2025-01-01 Ben 100 \u{7f}")
+    expect no_category.exit_code == 1 and no_category.stderr.starts_with("resplit: line 2: ")
+  })
+}
