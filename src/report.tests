@@ -170,11 +170,16 @@ test "nor can the names in an adopted plan" {
   expect printed.contains("To finish") and not printed.contains("\u{1b}")
 }
 
-// Every space and invisible character of Unicode's first plane, but for its line breaks.
+// Every space, invisible character and control character of Unicode's first plane, but for its line
+// breaks.
 const unseen: List<Char> = List
   .filled_by(0x10000, code => u32(code))
   .filter_map(code => Char.of(code))
-  .filter(char => unicode.category(char) is :space_separator or unicode.is_default_ignorable(char))
+  .filter(char => {
+    unicode.category(char) is :space_separator
+      or unicode.is_default_ignorable(char)
+      or Int(char) is 0..=9 | 0xe..=0x1f | 0x7f..=0x84 | 0x86..=0x9f
+  })
 
 test "a journal that looks the same has the same report, or is refused" {
   char = each(unseen)
@@ -202,7 +207,7 @@ test "the line that's offered can be added, whatever is unseen in its payer's na
   ann = "{each("Ann", "#", "")}{char}"
   text = "partners {ann} Ben\nsettle 2025-01-01 Ben 1000\nplan 2025-02 {ann} 400\n"
     + "settle 2025-02-10 {ann} 1000\n"
-  if char is ' ' and not ann.starts_with("Ann") {
+  if char is ' ' | '\t' and not ann.starts_with("Ann") {
     expect journal.parse(text) fails entries.Mistake { .. }
     return
   }
