@@ -36,7 +36,7 @@ None.
 - The giver bears a gift toward a lasting purchase, and the other partner owns that stake.
 - A new rule moves the stakes in a purchase whose category and month it covers: whoever bears more of the cost gets that much more stake. To keep the stakes, leave the category out.
 - Stakes are counted at cost. There's no depreciation or resale.
-- Names of partners, categories and assets are compared without regard to case, spacing or invisible characters. In a journal, a category with a no-break or other unusual space inside it is refused.
+- Names of partners, categories and assets, and notes, are compared without regard to case, spacing or invisible characters. Every control character is invisible, except tabs and line breaks, which are spacing. Where the report prints a name that has one, it shows U+FFFD, so that it can't control the terminal. In a journal, a category with a no-break or other unusual space inside it is refused.
 - A journal's lines may end with LF, CR LF, CR or any other of Unicode's line breaks.
 - An amount, in a journal or after `--limit`, has at most two decimal places, and no exponent, thousands separator or currency sign. A category can't be just a number or a currency sign.
 - There's one currency, and amounts can't be negative, so enter a partly refunded expense at what it finally cost. A ledger refuses an entry that would take its total past 2^63 - 1 cents.

@@ -50,6 +50,8 @@ After a table of the months, that prints:
 | `resplit` | Only `agree` and `income` lines can follow. The report compares before and after them. Delete this line once you've both accepted them, and carry on. |
 | `# a remark` | A comment, on its own line or at the end of one, where the `#` needs a space on each side. A purchase's name can have a `#` only before a digit, as in `flat #2`. |
 
+Case, spacing and invisible characters don't matter in names, categories and notes. That includes every control character, such as a stray DEL, but for tabs and line breaks.
+
 Lines take effect in the order written. A month is fixed by the lines above its second `final`, so **add corrections at the end**: editing an earlier line describes a different past.
 
 A mark covers the month as it stood then. The second partner's mark is refused if, since the first partner's latest, the month has gained or lost an expense or had a new settle-up, or one of its expenses has come to have other shares. That includes shares that couldn't be worked out then, for want of an income. An agreement or income that leaves the shares as they were, or was undone, doesn't count, and nor does an expense that was entered after the mark and then cancelled. To go on, the first partner marks the month again, above the refused line. In the library, that refusal is `StaleMark { month, partner }`.
