@@ -338,8 +338,8 @@ test "doing as a printed plan says ends even and within the limit, whoever spend
 }
 
 // Each month of the plan for a debt of 1,000, with its extra.
-fn planned_after(lines: Str) -> Text {
-  printed = run_lines("spend 2025-01-01 Ben 2000 rent; {lines}", "--limit 400").stdout
+fn planned_after(lines: Str, options: Str = "") -> Text {
+  printed = run_lines("spend 2025-01-01 Ben 2000 rent; {lines}", "--limit 400 {options}").stdout
   plan_rows(printed)[1..].map(step => "{step[0]} {step[4]}").join(", ")
 }
 
@@ -954,5 +954,31 @@ test "nor does it make another purchase, partner or note, or a category" with sc
 
     no_category = run_lines("spend 2025-01-01 Ben 100 \u{7f}")
     expect no_category.exit_code == 1 and no_category.stderr.starts_with("resplit: line 2: ")
+  })
+}
+
+fn already_counted(month: Str) -> CommandResult {
+  CommandResult {
+    exit_code: 1,
+    stderr: "resplit: there's no plan, since {month} is already part of the balance: "
+      + "start after it\n",
+  }
+}
+
+test "a forecast doesn't repay a debt before it exists" with scenarios {
+  sofa = "buy 2025-12-01 Ben 200 furniture sofa"
+  with_tool(() => {
+    expect run_lines(bens_rent, "--limit 400 --from 2019-01") == already_counted("2025-01")
+    expect run_lines("{bens_rent}; {sofa}", "--limit 400 --from 2025-03")
+      == already_counted("2025-12")
+    expect planned_after(sofa, "--from 2026-01") == "2026-01 400.00, 2026-02 400.00, 2026-03 300.00"
+  })
+}
+
+test "a forecast may come before months that left the balance alone" with scenarios {
+  lines = "settle 2025-11-01 Ann 5; settle 2025-11-02 Ben 5; gift spend 2025-12-01 Ben 200 food"
+  with_tool(() => {
+    expect planned_after(lines, "--from 2025-03")
+      == "2025-03 400.00, 2025-04 400.00, 2025-05 200.00"
   })
 }
