@@ -117,6 +117,13 @@ pub fn plan(
     every step in result { not ledger.is_final(step.month) }
   }
 
+  // No debt is repaid before it exists: the whole balance comes from the months before `start`.
+  claim if succeeds {
+    every month: YearMonth {
+      if start <= month { owed_for(ledger, month, debt.debtor) == 0 }
+    }
+  }
+
   // What the debtor has already repaid in a month counts toward its limit.
   claim if succeeds {
     every step in result {
