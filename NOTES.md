@@ -43,7 +43,7 @@ None.
 - A plan's limit caps the extra, on top of the debtor's own share.
 - A `--limit` plan expects the monthly average of each category, rounded down, over the twelve months that end with the latest everyday expense, or over all of them if there are fewer. Gifts and lasting purchases are left out.
 - A `--limit` plan's forecast supposes that the partner who is owed pays the bills, and so bears any odd cent.
-- A `--limit` plan starts by default in the month after the last that has an expense, a settle-up or both marks. It can't start partway through a month, so it's refused if it would include a final month, or one whose entries have already moved the balance.
+- A `--limit` plan starts by default in the month after the last that has an expense, a settle-up or both marks. It's refused if it would include a final month, or if the entries of its first month or any later one, taken together for that month, have moved the balance. That refusal names the earliest such month, and comes before any other, except that a first month which is final is refused as final.
 - A month of a `--limit` plan repays no more than the other partner's usual share, so it pauses while that's nothing. It's refused if it wouldn't end by the year 9999.
 - An adopted plan needs no everyday spending, and the other partner's share doesn't cap its Extra. Its first month may already have entries.
 - The month in which a `plan` line is over has no row. That holds for a paused line too, and for one whose payer owes nothing when it begins.

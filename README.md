@@ -31,7 +31,7 @@ After a table of the months, that prints:
 
     Each month, Ann pays the Extra on top of their share of what's really spent. The split shown is a forecast.
 
-`--limit` asks for this forecast of a plan, and is the most that whoever owes will pay in a month beyond their usual share. `--from 2026-03` chooses its first month, and `--expenses` lists each expense's shares. The command changes no file. It exits with 1 for a mistake in the journal or a forecast that can't work, 2 for a bad option or an unreadable file, and 3 if output was lost.
+`--limit` asks for this forecast of a plan, and is the most that whoever owes will pay in a month beyond their usual share. `--from 2026-03` chooses its first month, and `--expenses` lists each expense's shares. A forecast is refused if the entries of its first month or any later one have moved the balance, and the refusal names the earliest such month. The command changes no file. It exits with 1 for a mistake in the journal or a forecast that can't work, 2 for a bad option or an unreadable file, and 3 if output was lost.
 
 ## The journal
 
@@ -155,8 +155,8 @@ Proved of the library, for every call that doesn't panic:
 - **Stakes.** Everything that was bought is listed once. A partner's stake is their shares of the payments toward it, except that a gift counts wholly for its receiver. The two stakes add up to its cost.
 - **Previews.** `before` is the statement of the ledger, `changed` is that ledger with each change applied in order, and `after` is the statement of `changed`. Only shares differ between the two statements, and not those of a gift, of a final month, or of an expense that no change covers. `shifts` gives how much a partner's shares change in each month.
 - **A forecast's limit.** Each month's budget is split by the agreements and incomes, and just the Extra is moved from the other partner's share to the debtor's. No Extra is above the limit. Whichever partner pays that budget, the debtor is never given more than the limit beyond their share of it.
-- **A forecast's end.** Its Extras add up to exactly the debt that it was given, each month says rightly what's still owed, and none follows once that's cleared. If the debtor bears their real share plus the Extra in each month, that clears the debt exactly, whatever is spent and whoever pays. It includes no final month, and what's already recorded in its months can't take it past the limit or the debt.
-- **A forecast's length.** A month can repay up to the limit or the other partner's share of the budget, whichever is less. If that can clear the debt, a forecast is found, and takes as few months as it can. For that, each of its months has to be open, have the incomes that it needs, and have nothing owed for it yet.
+- **A forecast's end.** Its Extras add up to exactly the debt that it was given, each month says rightly what's still owed, and none follows once that's cleared. If the debtor bears their real share plus the Extra in each month, that clears the debt exactly, whatever is spent and whoever pays. It includes no final month, and neither its first month nor any later one has moved the balance. A refusal for that names the earliest that has.
+- **A forecast's length.** A month can repay up to the limit or the other partner's share of the budget, whichever is less. If that can clear the debt, a forecast is found, and takes as few months as it can. For that, each of its months has to be open and have the incomes that it needs, and every month from its first on has to be known to have nothing owed for it.
 - **Adopting.** A plan line is refused just if its month or a later one is final. The refusal names the earliest, and then nothing changes. Adopting one changes no entry, share or mark, and so no stake or balance.
 - **An adopted plan's rows.** Each row has the payer of the `plan` line that covers its month, and its Extra is the smaller of that line's limit and its Owed. Owed is the payer's debt for all earlier months, as they really went. But a row for the current month while it's open, or for a later one, counts as repaying just its Extra. Repaid is what the month's entries took off that debt. A line's rows run unbroken from its month, and stop only when it's replaced, when its payer begins a month owing nothing, or for a pause after the current month.
 - **Finishing a month.** If the current month is open and has a row, the settle-up that's given is dated in it and makes Repaid equal Extra, or else they're equal already. Otherwise none is given.

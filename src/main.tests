@@ -158,12 +158,7 @@ test "a month isn't counted in both the balance and the plan" with scenarios {
   recorded = each("settle 2025-03-31 Ann 300", "spend 2025-03-01 Ben 2000 rent")
   input = two_months.replace("resplit", "agree 2025-01 by-income\n{recorded}")
   with_tool(() => {
-    expect run_command("- --limit 300 --from 2025-03", input: input) == CommandResult {
-      exit_code: 1,
-      stderr: "resplit: there's no plan, since 2025-03 is already part of the balance: "
-        + "start after it\n",
-    }
-
+    expect run_command("- --limit 300 --from 2025-03", input: input) == already_counted("2025-03")
     expect run_command("- --limit 300", input: input).stdout
       .contains("\n2025-04  2,000.00  1,500.00")
   })

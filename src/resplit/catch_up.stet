@@ -21,7 +21,8 @@ pub data Step {
 // The calendar would end first. Either the limit or the other partner's share is too small.
 pub data NeverClears {}
 
-// The entries for `month` have moved the balance, and a split of that month would count them again.
+// The entries for `month` have moved the balance, so a plan has to start after it. Otherwise it
+// would count them again, or repay them before they were owed.
 pub data AlreadyCounted { month: YearMonth }
 
 // Whether `step` moves its extra from the other partner's share to `debtor`'s, and nothing else.
@@ -42,24 +43,42 @@ pub spec fn owed_for(ledger: Ledger, month: YearMonth, partner: Partner) -> Int?
   shortfall(split, partner)
 }
 
+pub spec fn owes_nothing_from(ledger: Ledger, start: YearMonth, partner: Partner) -> Bool {
+  every month: YearMonth {
+    if start <= month { owed_for(ledger, month, partner) == 0 }
+  }
+}
+
+// Whether `month` is the earliest from `start` whose entries have moved the balance.
+pub spec fn is_first_moved(
+  ledger: Ledger,
+  start: YearMonth,
+  month: YearMonth,
+  partner: Partner,
+) -> Bool {
+  start <= month
+    and owed_for(ledger, month, partner) is some(moved)
+    and moved != 0
+    and every earlier: YearMonth {
+      if start <= earlier < month { owed_for(ledger, earlier, partner) == 0 }
+    }
+}
+
 // Whether `lived` has a month for each step, in which `debtor` bore their real share and its extra.
 pub spec fn is_followed(steps: [Step], lived: [Month], debtor: Partner) -> Bool {
   lived.size == steps.size
     and every at, month in lived { -shortfall(month, debtor) == steps[at].extra.units }
 }
 
-// Whether `months` follow one another from `start`, and each can be forecast and has nothing owed.
+// Whether `months` follow one another from `start`, and each can be forecast.
 pub spec fn is_open_run(
   months: [YearMonth],
   start: YearMonth,
   ledger: Ledger,
-  debtor: Partner,
   budget: Budget,
 ) -> Bool {
   every at, month in months {
-    start.months_until(month) == at
-      and ledger.can_forecast(month, budget)
-      and owed_for(ledger, month, debtor) == 0
+    start.months_until(month) == at and ledger.can_forecast(month, budget)
   }
 }
 
@@ -81,6 +100,21 @@ fn next_step(month: YearMonth, usual: Shares, debt: Debt, limit: Amount) -> Step
   extra = min(min(limit, debt.amount), others_share)
   temporary = Shares(debt.debtor, usual.of(debt.debtor) + extra, others_share - extra)
   Step { month, usual, temporary, extra, still_owed: debt.amount - extra }
+}
+
+fn first_moved(ledger: Ledger, start: YearMonth, partner: Partner) -> YearMonth? {
+  claim (succeeds and result is none) == owes_nothing_from(ledger, start, partner)
+  claim if succeeds and result is some(month) { is_first_moved(ledger, start, month, partner) }
+  claim terminates
+
+  months = ledger.months_from(start)
+  for at, month in months {
+    invariant every done in months[..at] { owed_for(ledger, done, partner) == 0 }
+
+    if ledger.month(month).owed_by(partner).total() != 0 { return month }
+  }
+
+  none
 }
 
 // Plans one step for each month from `start`, supposing that the couple spends `budget` in each.
@@ -118,11 +152,10 @@ pub fn plan(
   }
 
   // No debt is repaid before it exists: the whole balance comes from the months before `start`.
-  claim if succeeds {
-    every month: YearMonth {
-      if start <= month { owed_for(ledger, month, debt.debtor) == 0 }
-    }
-  }
+  claim if succeeds { owes_nothing_from(ledger, start, debt.debtor) }
+
+  // That refusal names the earliest month from `start` that has moved the balance.
+  claim if fails AlreadyCounted { month } { is_first_moved(ledger, start, month, debt.debtor) }
 
   // What the debtor has already repaid in a month counts toward its limit.
   claim if succeeds {
@@ -171,13 +204,17 @@ pub fn plan(
 
   // If some run of months has room for the debt, there's a plan, and it takes no longer.
   claim every months: List<YearMonth> {
-    if is_open_run(months, start, ledger, debt.debtor, budget)
+    if owes_nothing_from(ledger, start, debt.debtor)
+        and is_open_run(months, start, ledger, budget)
         and room_in(months, ledger, debt.debtor, limit, budget) >= debt.amount.units {
       succeeds and result.size <= months.size
     }
   }
 
   claim terminates
+
+  if ledger.is_final(start) { fail Refusal.month_is_final(start) }
+  if first_moved(ledger, start, debt.debtor) is some(month) { fail AlreadyCounted { month } }
 
   var steps = List<Step>(), owed: Amount = debt.amount
   while owed > 0 {
@@ -187,7 +224,7 @@ pub fn plan(
 
     // Any run that had room for the whole debt still has room for what's left.
     invariant every months: List<YearMonth> {
-      if is_open_run(months, start, ledger, debt.debtor, budget)
+      if is_open_run(months, start, ledger, budget)
           and room_in(months, ledger, debt.debtor, limit, budget) >= debt.amount.units {
         steps.size <= months.size
           and (owed == 0
@@ -197,17 +234,17 @@ pub fn plan(
     }
 
     prove every months: List<YearMonth> {
-      if is_open_run(months, start, ledger, debt.debtor, budget) and steps.size < months.size {
+      if is_open_run(months, start, ledger, budget) and steps.size < months.size {
         start.plus_months(steps.size) == months[steps.size]
       }
     }
 
     month = start.plus_months(steps.size) else fail NeverClears {}
+    prove start <= month
 
     // The payer bears an odd cent. Giving it to the debtor could take them over their limit.
     usual = ledger.forecast(month, budget, debt.debtor.other())
     proof paying_never_lowers_forecast(ledger, debt.debtor, month, budget)
-    if ledger.month(month).owed_by(debt.debtor).total() != 0 { fail AlreadyCounted { month } }
 
     step = next_step(month, usual, Debt { debtor: debt.debtor, amount: owed }, limit)
     owed = step.still_owed

@@ -65,6 +65,24 @@ test "a plan can include a month that has entries, if they leave the balance alo
   expect plan_for(ledger, 800) fails AlreadyCounted { month: YearMonth { year: 2026, month: 3 } }
 }
 
+test "a plan is refused by the earliest month from its start that has moved the balance" {
+  var ledger = resplit_year()
+  for date in ["2031-05-01", "2030-07-01", "2040-01-01"] {
+    ledger.add_settle_up(SettleUp { date: day(date), payer: :first, amount: 0.01 })
+  }
+
+  // That it's final, or that an earlier month lacks an income, doesn't matter.
+  for partner in Partner.all { ledger.mark_final(month_of("2030-07"), partner) }
+  ledger.apply(by_income("2019-01"))
+  (start, earliest) = each(("2019-01", "2025-01"), ("2026-01", "2030-07"), ("2030-08", "2031-05"))
+  _ = plan_for(ledger, each(0, 800), start) catch AlreadyCounted(counted) {
+    expect counted.month == month_of(earliest)
+    return
+  }
+
+  panic("the plan wasn't refused")
+}
+
 type Limit = Amount where it >= 50
 
 test "the forecast is right if they spend just what was expected" (limit: Limit) {

@@ -493,6 +493,19 @@ pub spec fn Ledger.months(self) -> [YearMonth] {
   @pages.keys().sorted()
 }
 
+// Those of them that aren't before `start`.
+internal fn Ledger.months_from(self, start: YearMonth) -> List<YearMonth> {
+  claim every at in 1..result.size { result[at - 1] < result[at] }
+  claim every month in result { start <= month }
+  claim every month: YearMonth {
+    if start <= month and not result.has(month) {
+      @expenses_in(month).is_empty() and @settle_ups_in(month).is_empty()
+    }
+  }
+
+  @pages.keys().filter(month => month >= start).sorted()
+}
+
 pub spec fn Ledger.matches(self, stated: Statement) -> Bool {
   stated.months.map(split => split.month) == @months()
     and every split in stated.months { @matches_month(split) }
