@@ -34,6 +34,22 @@ test "$(grep -c '^[0-9-]*  Ann ' out)" = 95999
 grep -qx 'To finish 2019-12, Ann hands Ben 150.01.' out
 tail -n 1 out | grep -qx 'The plan leaves 34,892.39 unpaid.'
 
+# A plan that's over at once leaves all of that debt uncovered.
+awk '$0 == "resplit" { print "plan 2000-02 Ben 5" } { print }' journal > over
+"$PROGRAM" over | tail -n 1 > out
+grep -qx "Ann would still owe Ben 36,000.00, which the plan doesn't cover." out
+
+# Paying it all off in the current month is noticed, however far ahead the plan's rows run.
+awk '$0 == "resplit" { print "settle 2019-12-31 Ann 36000" } { print }' adopted > paid
+"$PROGRAM" paid | tail -n 1 > out
+grep -qx 'To end the plan now instead, add the line: plan 2019-12 Ann 35850.00' out
+
+# The final months left them even, so it's the first open month that refuses an early forecast.
+status=0
+"$PROGRAM" journal --limit 700 --from 1900-01 > out 2> errors || status=$?
+test "$status" = 1
+grep -q '2000-01 is already part of the balance' errors
+
 # Cancelling all 72,000 expenses of the open months, oldest first, is as if they'd never been there.
 grep -v '^spend 20' journal > never
 {
