@@ -58,6 +58,12 @@ A mark covers the month as it stood then. The second partner's mark is refused i
 
 A category that an agreement names and no expense has may be misspelled, so the report has a note for it, in the order and spelling of its first mention. It isn't an error.
 
+Take care with these, which give no warning:
+- The word after an amount is always the category, even `kr`, `800kr` or `+`. So `1 800kr rent` is 1.00 in the category `800kr`.
+- Punctuation counts in names: `rent.` isn't `rent`, and `Ann's bike` isn't `Ann’s bike`.
+- A month that you both mark above a new rule becomes final under the old one. That includes a rule below `resplit`, so accept it first, and mark the month below it.
+- An agreement on all categories overrides those entered earlier, even ones for later months. Enter again any that should still hold.
+
 To follow a `--limit` forecast, whoever owes bears their real share of each month plus that month's Extra, by paying bills or by settling up. Record who paid what as usual, dated in that month, and the balance falls by just the Extra. The split's two amounts are only a forecast, which can be off, even by an odd cent. Don't pay by them, or enter them as an agreement.
 
 ## Cancelling an expense
@@ -106,7 +112,7 @@ At the end of February they run the command, with no option. The report ends:
 
 So Ann hands Ben 100, and they add `settle 2025-02-28 Ann 100`, **dated in the month that it finishes** even if it's paid later. The report now says "2025-02 is on plan.", and they can both mark February final. Had Ann repaid more than 400, Ben would have been told to hand the rest back. If they do the same in March and April, they're exactly even.
 
-That sentence is for the *current month*, which is the last that has an expense, a settle-up or both marks, and no other month is given one. To finish an earlier month that's still open, as when rent was entered ahead, the payer hands over its row's Extra less its Repaid, **dated in that month**. If that's negative, it goes the other way. In a month with no entry at all, the payer hands over just its Extra. Earlier months count as they really went, so a shortfall is simply still owed. The later rows suppose that each month from the current one repays just its Extra, unless it's already final.
+That sentence is for the *current month*, which is the last that has an expense, a settle-up or both marks, and no other month is given one. To finish an earlier month that's still open, as when rent was entered ahead, the payer hands over its row's Extra less its Repaid, **dated in that month**. If that's negative, it goes the other way. In a month with no entry at all, the payer hands over just its Extra. **Run the report again after finishing each earlier month**, since the rows after it change. Earlier months count as they really went, so a shortfall is simply still owed. The later rows suppose that each month from the current one repays just its Extra, unless it's already final.
 
 Nothing shows whether a payer meant to pass their limit. So if the current month is open and has repaid all of its Owed, while its Extra is less, they're still told how to keep to the plan, and are also offered a way out. Here Ann has handed over the whole 1,000 in February:
 
@@ -118,7 +124,7 @@ If they add that line (above any `resplit`), run the report again and make any s
 
 To change the limit or the payer, add another `plan` line, which replaces all earlier ones from its month on. A limit of 0 pauses. A line is refused if its month or a later one is final. It's over for good at the first of its months that its payer begins owing nothing, so a new debt needs a new line. `--limit` and `--from` ignore an adopted plan, and print their forecast last.
 
-So a plan can be over while someone still owes. If they wouldn't be even after the settle-up that they're told and each later row's Extra, the report says what would remain, whoever owes it. A new `plan` line can take that on.
+**A correction can end a plan, or bring a finished one back**, since it changes what was owed when each month began. And a plan can be over while someone still owes. If they wouldn't be even after the settle-up that they're told and each later row's Extra, the report says what would remain, whoever owes it. A new `plan` line can take that on.
 
     The plan has nothing to repay.
     Ann would still owe Ben 600.00, which the plan doesn't cover.

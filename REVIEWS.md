@@ -63,3 +63,7 @@ These go on from the nine above, and are written the same way.
     - An expense in `rent:` or `rent.` isn't covered by an agreement on `rent`. There's no note if another expense is rent.
     - RENT`; agree 2052-01 9:1 rent` has the wrong year, covers nothing, and gets no note.
     - `spend 2025-01-01 Ben 12 + 5 rent` is 12.00 in the category `+`, and `2 x 30 rent` is 2.00 in `x`.
+
+## 2027-01-08, the owner's answers
+
+The bug is fixed. A gift can't be cancelled (question 6), a plan says what it doesn't cover (2 and 10), paying off early offers a line that ends the plan (11), and a forecast can't start before its debt (9). All else stays as it is, which settles the other questions, and README.md warns of several.
