@@ -1,7 +1,7 @@
 # Notes
 
 ## Open questions about the spec
-None.
+- Which refusal should a forecast get if its first month is final, and has also moved the balance? For now it's told that the month is final, and not that it's already part of the balance. Either way it's refused.
 
 ## Rules that must always hold
 1. Our two shares of an expense add up to it exactly, in cents, and neither is negative.
