@@ -76,7 +76,7 @@ Write `cancel` before a copy of the expense's line. If you meant something else,
 
 It takes back one expense above it that has the same kind (`spend` or `buy`, and not a gift), date, payer, amount and category, and the same note or purchase name. Case and spacing don't matter, and `100` is the same as `100.00`. If several match, the last one entered goes.
 
-The report is then as if that expense had never been entered, and doesn't mention the cancelling. A month or a purchase that's left with nothing is no longer listed, and the current month may move back.
+The report is then as if that expense had never been entered, and doesn't mention the cancelling. A purchase that's left with nothing is no longer listed, and nor is such a month, unless one of you has marked it. The current month may move back.
 
 A `cancel` line is a mistake if nothing matches, if the expense's month is final, or if it follows `resplit`. If one partner had marked the month with that expense in it, they have to mark it again.
 
