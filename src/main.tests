@@ -977,3 +977,104 @@ test "a forecast may come before months that left the balance alone" with scenar
       == "2025-03 400.00, 2025-04 400.00, 2025-05 200.00"
   })
 }
+
+const tea = "spend 2025-01-05 Ann 8 tea"
+
+test "a marked month is still listed once its last expense is cancelled" with scenarios {
+  with_tool(() => {
+    printed = run_lines("{tea}; final 2025-01 Ben; cancel {tea}").stdout
+    expect row_of(printed, "2025-01") == "2025-01 0.00 0.00 0.00 -"
+    expect printed.ends_with("\nAnn and Ben are even.\n")
+  })
+}
+
+test "a mark outlasts entering an expense again only if the order is the same" with scenarios {
+  jam = "spend 2025-01-06 Ann 6 jam"
+  marked = "{tea}; {jam}; final 2025-01 Ben"
+  with_tool(() => {
+    expect run_lines("{marked}; cancel {tea}; {tea}; final 2025-01 Ann")
+      == refused(7, "Ben must mark 2025-01 again, since it changed after their mark")
+
+    printed = run_lines("{marked}; cancel {jam}; {jam}; final 2025-01 Ann").stdout
+    expect row_of(printed, "2025-01") == "2025-01 14.00 7.00 7.00 final"
+    expect printed.ends_with("\nBen owes Ann 7.00.\n")
+  })
+}
+
+test "a resplit can alter a final month's row, and bring a finished plan back" with scenarios {
+  finished = "{started}; settle 2025-02-10 Ann 1000; final 2025-02 Ann; final 2025-02 Ben; "
+    + "spend 2025-03-01 Ben 100 food"
+  expected = """
+    Ann owes Ben 550.00.
+
+    Adopted plan
+    Month    Payer      Owed   Extra    Repaid
+    2025-02  Ann    1,500.00  400.00  1,000.00
+    2025-03  Ann      500.00  400.00    -50.00
+    2025-04  Ann      100.00  100.00         -
+
+    To finish 2025-03, Ann hands Ben 450.00.
+    The plan ends with 2025-04.
+
+    """
+  with_tool(() => {
+    expect adopted_section(finished)[1..]
+      == ["The plan ends with 2025-02.", still_owes("Ann", "Ben", "50.00")]
+    expect run_lines("{finished}; resplit; agree 2025-01..2025-01 3:1").stdout.ends_with(expected)
+  })
+}
+
+test "the line that's offered after a resplit has to go above it" with scenarios {
+  (paid, proposal) = ("{started}; settle 2025-02-10 Ann 1500", "resplit; agree 2025-01 3:1")
+  line = "plan 2025-02 Ann 1500.00"
+  with_tool(() => {
+    expect adopted_section("{paid}; {proposal}").last()
+      == "To end the plan now instead, add the line: {line}"
+    expect run_lines("{paid}; {proposal}; {line}")
+      == refused(7, "only income and agree lines can follow resplit")
+    expect adopted_section("{paid}; {line}; {proposal}")[1..]
+      == ["2025-02 is on plan.", "The plan ends with 2025-02."]
+  })
+}
+
+test "a forecast is refused as final only if it starts in the final month" with scenarios {
+  lines = "{bens_rent}; final 2025-01 Ann; final 2025-01 Ben"
+  with_tool(() => {
+    expect run_lines(lines, "--limit 400 --from 2024-12") == already_counted("2025-01")
+    expect run_lines(lines, "--limit 400 --from 2025-01") == CommandResult {
+      exit_code: 1,
+      stderr: "resplit: there's no plan, since both partners have marked 2025-01 final\n",
+    }
+  })
+}
+
+test "a forecast needs the incomes of just the months that it reaches" with scenarios {
+  lines = "{bens_rent}; agree 2025-03 by-income"
+  expected = """
+    Catch-up plan: Ann pays extra for 1 month
+    Month    Expected       Ann   Ben     Extra  Still owed
+    2025-02  2,000.00  2,000.00  0.00  1,000.00        0.00
+
+    """
+  with_tool(() => {
+    too_long = run_lines(lines, "--limit 400")
+    expect too_long.exit_code == 1 and too_long.stderr.contains("what Ann earned from 2025-03-01")
+    expect run_lines(lines, "--limit 1000").stdout.ends_with(expected + how_to_follow("Ann"))
+  })
+}
+
+test "the word after an amount is the category, even if it looks like more of it" with scenarios {
+  with_tool(() => {
+    printed = run_lines("spend 2025-01-01 Ben 1 800kr rent", "--expenses").stdout
+    expect row_of(printed, "2025-01-01") == "2025-01-01 Ben consumed 800kr rent 1.00 0.50 0.50"
+    expect printed.ends_with("\nAnn owes Ben 0.50.\n")
+  })
+}
+
+test "punctuation makes another category" with scenarios {
+  with_tool(() => {
+    expect run_lines("agree 2025-01 9:1 rent; {bens_rent}.").stdout.ends_with(
+      "\nNote: an agreement covers rent, which no expense has.\n\nAnn owes Ben 1,000.00.\n"
+    )
+  })
+}

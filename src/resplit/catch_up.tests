@@ -83,6 +83,20 @@ test "a plan is refused by the earliest month from its start that has moved the 
   panic("the plan wasn't refused")
 }
 
+test "a month after a forecast's end needs its incomes only once it has an expense" {
+  var ledger = Ledger()
+  ledger.add_expense(spent("2025-01-01", :second, 2000, "rent"))
+  ledger.apply(by_income("2025-06"))
+  (debt, budget) = (Debt { debtor: :first, amount: 1000 }, typical_month(ledger.statement()))
+  expect plan(ledger, debt, 1000, month_of("2025-02"), budget).size == 1
+
+  ledger.add_expense(spent("2025-06-01", :second, 100, "food"))
+  expect plan(ledger, debt, 1000, month_of("2025-02"), budget) fails NoIncome {
+    partner: :first,
+    month: YearMonth { year: 2025, month: 6 },
+  }
+}
+
 type Limit = Amount where it >= 50
 
 test "the forecast is right if they spend just what was expected" (limit: Limit) {
