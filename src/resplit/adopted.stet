@@ -3,7 +3,7 @@ pub module
 
 import time { YearMonth }
 import ./shares { Amount, Money, Partner }
-import ./statement { Debt, SettleUp, Statement, as_debt, shortfall }
+import ./statement { Debt, Month, SettleUp, Statement, as_debt, shortfall, shortfalls_cancel }
 
 // From the month `from`, `payer` repays what they owe, with at most `limit` extra in a month. A
 // limit of 0 pauses. A line replaces all earlier ones from its month on.
@@ -135,25 +135,20 @@ pub spec fn repays_all_now(statement: Statement, line: PlanLine) -> Bool {
     and line.limit.units == owed_before(statement, number(line.from), line.payer)
 }
 
-proof fn month_adds_its_entries(statement: Statement, month: YearMonth) {
-  claim owed_before(statement, number(month) + 1, :first)
-    == owed_before(statement, number(month), :first) - repaid_in(statement, month, :first)
+proof fn month_adds_its_entries(statement: Statement, month: YearMonth, partner: Partner) {
+  claim owed_before(statement, number(month) + 1, partner)
+    == owed_before(statement, number(month), partner) - repaid_in(statement, month, partner)
 }
 
-proof fn repayments_cancel(statement: Statement, month: YearMonth) {
-  claim repaid_in(statement, month, :first) + repaid_in(statement, month, :second) == 0
-
-  prove every split in statement.months {
-    shortfall(split, :first) + shortfall(split, :second) == 0
-  }
-}
-
+// What one partner would owe, the other would be owed.
 proof fn debts_cancel(statement: Statement, rows: [Row], end: Int) {
   about would_owe(statement, rows, end, :second)
   claim would_owe(statement, rows, end, :first) + would_owe(statement, rows, end, :second) == 0
 
   prove every split in statement.months {
     shortfall(split, :first) + shortfall(split, :second) == 0
+  } by {
+    shortfalls_cancel(split)
   }
 
   prove owed_before(statement, end, :first) + owed_before(statement, end, :second) == 0
@@ -190,25 +185,154 @@ fn opening_debt(statement: Statement, start: YearMonth) -> Money {
   owed
 }
 
-// What the entries of `start` and all later months add to the first partner's debt.
-fn added_from(statement: Statement, start: YearMonth) -> Money {
-  claim result.units
-    == owed_before(statement, number(end_of_calendar) + 1, :first)
-      - owed_before(statement, number(start), :first)
+// What the first partner owes when the calendar ends.
+fn closing_debt(statement: Statement) -> Money {
+  claim result.units == owed_before(statement, number(end_of_calendar) + 1, :first)
 
-  statement.owed_by(:first).total() - opening_debt(statement, start)
+  statement.owed_by(:first).total()
 }
 
-// `due` is how much more `payer` has to repay in `month`. It's negative if they've repaid too much.
-fn finish_month(month: YearMonth, payer: Partner, due: Money) -> Finish {
-  if due == 0 { return :on_plan(month) }
-  settler = if due > 0 { payer } else { payer.other() }
-  :settle(SettleUp { date: month.last_day(), payer: settler, amount: due.abs() })
+// A plan's rows, and what's needed to say how it ends.
+data Schedule {
+  rows: List<Row>,
+  // What the first partner has yet to hand over, for each unfinished row to repay just its extra.
+  first_due: Money,
+  is_over: Bool,  // Whether the last line is over before the calendar is.
 }
 
-fn ending(rows: [Row], left: Money) -> Ending {
-  if left > 0 { return :unpaid(left) }
-  if rows.last() is some(last) { :ends_with(last.month) } else { :nothing_to_repay }
+// Goes through the months from the earliest line's, until the last line is over.
+fn schedule(lines: [PlanLine], statement: Statement, current: Month) -> Schedule {
+  proved require not lines.is_empty() and statement.current_month() == current
+
+  start = lines.map(line => line.from).min() else panic("there's a line")
+  last_line = lines[lines.size - 1]
+  moved = movements(statement)
+
+  var rows = List<Row>(), is_over = false
+  var first_owes = opening_debt(statement, start)  // For the earlier months, as they really went.
+  var first_due: Money = 0
+  for passed in 0..start.months_until(end_of_calendar) + 1 {
+    invariant first_owes.units == owed_before(statement, number(start) + passed, :first)
+    invariant first_due.units == rows.sum(row => still_due(statement, row, :first))
+    invariant every at, row in rows {
+      row.owed.units == would_owe(statement, rows[..at], number(row.month), row.payer)
+    }
+
+    invariant every row in rows {
+      if row.repaid is some(repaid) { repaid.units == repaid_in(statement, row.month, row.payer) }
+    }
+
+    invariant every row in rows { number(row.month) < number(start) + passed }
+    invariant if number(last_line.from) < number(start) + passed { not is_over }
+
+    invariant every at, row in rows {
+      line_in(lines, row.month) is some(its) and reaches(its, rows[..at], row.month)
+    }
+
+    invariant every at in 0..=rows.size {
+      every earlier: YearMonth {
+        if number(earlier) < number(start) + passed and is_gap(rows, at, earlier) {
+          may_skip(lines, statement, rows[..at], earlier)
+        }
+      }
+    }
+
+    // The month before has a row unless its line was over, or it was left out as paused.
+    invariant passed == 0
+      or (start.plus_months(passed - 1) is some(previous)
+        and line_in(lines, previous) is some(its)
+        and (rows.last()?.month == previous)
+          == (not is_over and not (its.limit == 0 and previous > current.month)))
+
+    // Until the last line is over, each of its months has a row, and none repays too much.
+    invariant if last_line.limit > 0 and number(last_line.from) < number(start) + passed {
+      rows.last() is some(row)
+        and number(row.month) + 1 == number(start) + passed
+        and if is_unfinished(statement, row.month) {
+          would_owe(statement, rows, number(start) + passed, last_line.payer) >= 0
+        }
+    }
+
+    // Nothing is due before the current month, and a line that repays all then has just one row.
+    invariant if number(start) + passed <= number(current.month) { first_due == 0 }
+    invariant every row in rows {
+      if row.month == current.month {
+        row.owed.units == owed_before(statement, number(row.month), row.payer)
+      }
+    }
+
+    invariant if repays_all_now(statement, last_line)
+        and number(current.month) < number(start) + passed {
+      first_owes == first_due and number(current.month) + 1 == number(start) + passed
+    }
+
+    month = start.plus_months(passed) else panic("it's within the calendar")
+    prove number(month) == number(start) + passed
+    proof month_adds_its_entries(statement, month, :first)
+    proof month_adds_its_entries(statement, month, :second)
+    proof debts_cancel(statement, rows, number(month))
+    proof debts_cancel(statement, [], number(month))
+    proof debts_cancel(statement, [], number(month) + 1)
+
+    line = lines.last_where(each => each.from <= month) else panic("a line begins at the start")
+    owed = as_owed_by(line.payer, first_owes - first_due)
+
+    // A line is over once its payer begins one of its months owing nothing. A later debt doesn't
+    // revive it, so only a new line starts the plan again.
+    if line.from == month { is_over = false }
+    if owed <= 0 { is_over = true }
+    if is_over and last_line.from <= month { break }
+
+    movement = moved.get(month) else 0
+    first_owes += movement
+    is_ahead = month > current.month
+    if is_over or (is_ahead and line.limit == 0) { continue }
+
+    (extra, repaid) = (min(owed, line.limit), -as_owed_by(line.payer, movement))
+    rows.push(Row {
+      month,
+      payer: line.payer,
+      owed,
+      extra,
+      repaid: if is_ahead { none } else { repaid },
+    })
+
+    // A month that can still be finished is supposed to repay just its extra.
+    if is_ahead or is_under_way(month, current) {
+      first_due += as_owed_by(line.payer, extra - repaid)
+    }
+  }
+
+  Schedule { rows, first_due, is_over }
+}
+
+fn is_under_way(month: YearMonth, current: Month) -> Bool {
+  month == current.month and not current.is_final
+}
+
+// What would have the row's month repay just its extra. It's none after the current month.
+fn Row.finish(self) -> Finish? {
+  repaid = try @repaid
+  due = @extra - repaid
+  if due == 0 { return :on_plan(@month) }
+  settler = if due > 0 { @payer } else { @payer.other() }
+  :settle(SettleUp { date: @month.last_day(), payer: settler, amount: due.abs() })
+}
+
+// The line that would end the plan in the row's month, if that has paid off early.
+fn Row.payoff(self) -> PlanLine? {
+  repaid = try @repaid
+  if @extra < @owed <= repaid {
+    PlanLine { from: @month, payer: @payer, limit: @owed }
+  } else {
+    none
+  }
+}
+
+// `left` is what the last line's payer would owe in the end.
+fn Schedule.ending(self, left: Money) -> Ending {
+  if left > 0 and not @is_over { return :unpaid(left) }
+  if @rows.last() is some(last) { :ends_with(last.month) } else { :nothing_to_repay }
 }
 
 // How the plan stands, given a ledger's `plan_lines` and its statement. It's none if there's no
@@ -317,115 +441,20 @@ pub fn progress(lines: [PlanLine], statement: Statement) -> Progress? {
 
   last_line = try lines.last()
   current = statement.current_month() else return Progress {}
-  start = lines.map(line => line.from).min() else panic("there's a line")
-  moved = movements(statement)
+  scheduled = schedule(lines, statement, current)
+  to_finish = scheduled.rows.first_where(row => is_under_way(row.month, current))
+  (finish, payoff) = (to_finish?.finish(), to_finish?.payoff())
 
-  var rows = List<Row>(), finish: Finish? = none, payoff: PlanLine? = none
-  var first_owes = opening_debt(statement, start), is_over = false
-  var added_later: Money = 0  // By the entries of the months from when the last line is over.
-  for passed in 0..start.months_until(end_of_calendar) + 1 {
-    invariant first_owes.units == would_owe(statement, rows, number(start) + passed, :first)
-    invariant every at, row in rows {
-      row.owed.units == would_owe(statement, rows[..at], number(row.month), row.payer)
-    }
+  first_would_owe = closing_debt(statement) - scheduled.first_due
 
-    invariant every row in rows {
-      if row.repaid is some(repaid) { repaid.units == repaid_in(statement, row.month, row.payer) }
-    }
-
-    invariant every row in rows { number(row.month) < number(start) + passed }
-    invariant every row in rows {
-      if row.month == current.month and not current.is_final {
-        finish is some(told) and finishes(told, row)
-      }
-    }
-
-    invariant if number(last_line.from) < number(start) + passed { not is_over }
-
-    invariant every at, row in rows {
-      line_in(lines, row.month) is some(its) and reaches(its, rows[..at], row.month)
-    }
-
-    invariant every at in 0..=rows.size {
-      every earlier: YearMonth {
-        if number(earlier) < number(start) + passed and is_gap(rows, at, earlier) {
-          may_skip(lines, statement, rows[..at], earlier)
-        }
-      }
-    }
-
-    // The month before has a row unless its line was over, or it was left out as paused.
-    invariant passed == 0
-      or (start.plus_months(passed - 1) is some(previous)
-        and line_in(lines, previous) is some(its)
-        and (rows.last()?.month == previous)
-          == (not is_over and not (its.limit == 0 and previous > current.month)))
-
-    // Until the last line is over, each of its months has a row, and none repays too much.
-    invariant if last_line.limit > 0 and number(last_line.from) < number(start) + passed {
-      rows.last() is some(row)
-        and number(row.month) + 1 == number(start) + passed
-        and if is_unfinished(statement, row.month) { as_owed_by(last_line.payer, first_owes) >= 0 }
-    }
-
-    // Nothing is supposed until the current month, and a line that repays all then has just one
-    // row.
-    invariant if number(start) + passed <= number(current.month) {
-      first_owes.units == owed_before(statement, number(start) + passed, :first)
-    }
-
-    invariant if payoff is some(offered) { repays_all_now(statement, offered) }
-    invariant if repays_all_now(statement, last_line)
-        and number(current.month) < number(start) + passed {
-      first_owes == 0 and number(current.month) + 1 == number(start) + passed
-    }
-
-    month = start.plus_months(passed) else panic("it's within the calendar")
-    prove number(month) == number(start) + passed
-    proof month_adds_its_entries(statement, month)
-    proof repayments_cancel(statement, month)
-    proof debts_cancel(statement, rows, number(month))
-    proof debts_cancel(statement, [], number(month))
-
-    line = lines.last_where(each => each.from <= month) else panic("a line begins at the start")
-    owed = as_owed_by(line.payer, first_owes)
-    is_over = owed <= 0 or (is_over and line.from < month)
-    if is_over and last_line.from <= month {
-      added_later = added_from(statement, month)
-      break
-    }
-
-    movement = moved.get(month) else 0
-    is_ahead = month > current.month
-    if is_over or (is_ahead and line.limit == 0) {
-      first_owes += movement
-      continue
-    }
-
-    extra = min(owed, line.limit)
-    repaid = -as_owed_by(line.payer, movement)
-    rows.push(Row {
-      month,
-      payer: line.payer,
-      owed,
-      extra,
-      repaid: if is_ahead { none } else { repaid },
-    })
-
-    is_under_way = month == current.month and not current.is_final
-    if is_under_way { finish = finish_month(month, line.payer, extra - repaid) }
-    if is_under_way and extra < owed <= repaid {
-      payoff = PlanLine { from: month, payer: line.payer, limit: owed }
-    }
-
-    // A month that can still be finished is supposed to repay just its extra.
-    first_owes -= as_owed_by(line.payer, if is_under_way or is_ahead { extra } else { repaid })
+  // Without this step, the claim about a line that repays all takes a minute to prove.
+  prove if repays_all_now(statement, last_line) {
+    scheduled.rows.last()?.month == last_line.from and (scheduled.is_over or first_would_owe == 0)
   }
 
-  // If the last line is over, the loop stopped at a month that its payer began owing nothing.
-  how_it_ends = ending(rows, as_owed_by(last_line.payer, first_owes))
-  remainder = if how_it_ends is :unpaid(_) { none } else { as_debt(first_owes + added_later) }
-  Progress { rows, finish, ending: how_it_ends, remainder, payoff }
+  ending = scheduled.ending(as_owed_by(last_line.payer, first_would_owe))
+  remainder = if ending is :unpaid(_) { none } else { as_debt(first_would_owe) }
+  Progress { rows: take scheduled.rows, finish, ending, remainder, payoff }
 }
 
 // If they add the line that's offered and finish its month, the plan ends there with them even.
