@@ -1,5 +1,6 @@
 // These tests run the real main on a simulated machine.
 import server/scenarios { CommandResult, run_command, write_file }
+import ./printed { cents_in, doing_as_told, forecast_rows, plan_section, row_of }
 import ./resplit/samples { month_of }
 import ./resplit/shares { Money }
 
@@ -197,8 +198,8 @@ test "every limit is read as it's written, or else refused" with scenarios {
   with_tool(() => {
     ran = run_command("- --limit {word}", input: input)
     if plain_cents(word) is some(cents) {
-      first_step = ran.stdout.lines().first_where(line => line.starts_with("2025-02")) else ""
-      expect plain_cents(first_step.words().list()[4].replace(",", "")) == cents
+      first_step = forecast_rows(ran.stdout)[1]
+      expect first_step[0] == "2025-02" and cents_in(first_step[4]) == cents
     } else {
       expect ran.exit_code == 2
     }
@@ -245,8 +246,8 @@ test "a mark outlasts whatever leaves its month as it was" with scenarios {
     "agree 2025-01 1:3; agree 2025-01 evenly",
   )
   with_tool(() => {
-    rows = run_lines("{ben_marks}; {change}; final 2025-02 Ann").stdout.lines()
-    expect rows[2].words().list() == ["2025-02", "100.00", "50.00", "50.00", "final"]
+    expect row_of(run_lines("{ben_marks}; {change}; final 2025-02 Ann").stdout, "2025-02")
+      == "2025-02 100.00 50.00 50.00 final"
   })
 }
 
@@ -288,12 +289,6 @@ test "a plan shows no rounded split that would pass the limit" with scenarios {
 type Cents = Int where 100 <= it <= 200_000
 type LimitCents = Int where 5000 <= it <= 200_000
 
-// The words of each row of a report's plan, with its headings first.
-fn plan_rows(printed: Str) -> List<List<Text>> {
-  plan = (printed.cut_text("Catch-up plan").1 else "").cut_text("\n\n").0
-  plan.lines()[1..].map(row => row.words().map(word => "{word}"))
-}
-
 test "doing as a printed plan says ends even and within the limit, whoever spends what" (
   rent: Cents,
   limit: LimitCents,
@@ -307,12 +302,12 @@ test "doing as a printed plan says ends even and within the limit, whoever spend
     expect printed.ends_with(how_to_follow(debtor))
 
     // Nothing else in the table can be taken for an instruction.
-    rows = plan_rows(printed)
+    rows = forecast_rows(printed)
     expect rows[0].join(" ") == "Month Expected Ann Ben Extra Still owed"
 
     steps = rows[1..]
     for at, step in steps {
-      extra = plain_cents(step[4].replace(",", "")) else panic("that isn't an amount")
+      extra = cents_in(step[4])
       expect extra <= limit
 
       // What the debtor has yet to bear this month. The payer's share has the odd cent.
@@ -335,7 +330,7 @@ test "doing as a printed plan says ends even and within the limit, whoever spend
 // Each month of the plan for a debt of 1,000, with its extra.
 fn planned_after(lines: Str, options: Str = "") -> Text {
   printed = run_lines("spend 2025-01-01 Ben 2000 rent; {lines}", "--limit 400 {options}").stdout
-  plan_rows(printed)[1..].map(step => "{step[0]} {step[4]}").join(", ")
+  forecast_rows(printed)[1..].map(step => "{step[0]} {step[4]}").join(", ")
 }
 
 test "one stray mark doesn't put the plan off, but a final month does" with scenarios {
@@ -375,9 +370,7 @@ const started = "spend 2025-01-01 Ben 2000 rent; plan 2025-02 Ann 400"
 fn adopted_section(lines: Str) -> List<Text> {
   ran = run_lines(lines)
   expect ran.exit_code == 0
-  printed = ran.stdout.cut_text(".\n\n").1 else panic("nothing follows who owes whom")
-  printed.lines()
-    .map(line => line.words().list().join(" "))
+  plan_section(ran.stdout)
     .filter(line => not ["", "Adopted plan", "Month Payer Owed Extra Repaid"].has(line))
 }
 
@@ -538,7 +531,7 @@ test "a final month counts as it went, and no later plan line can cover it" with
     }
 
     between_marks = "{marked}; plan 2025-02 Ann 500; final 2025-02 Ben"
-    expect run_lines(between_marks).stdout.lines()[3].ends_with(" final")
+    expect row_of(run_lines(between_marks).stdout, "2025-02") == "2025-02 0.00 0.00 0.00 final"
     expect adopted_section(between_marks) == [
       "2025-02 Ann 1,000.00 500.00 150.00",
       "2025-03 Ann 850.00 500.00 -",
@@ -571,16 +564,6 @@ test "a forecast ignores an adopted plan, and is printed after it" with scenario
     expect forecast.starts_with("\nCatch-up plan: Ann pays extra for 4 months\n")
     expect run_lines(started, options).stdout == run_lines(started).stdout + forecast
   })
-}
-
-// The settle-up that a section's sentence asks for, as a line of the journal.
-fn settle_as_told(section: [Text]) -> Text {
-  told = section[section.size - 2]
-  if told.ends_with(" is on plan.") { return "" }
-  plain = told.replace(",", "").trim_suffix(".")
-  ["To", "finish", month, giver, "hands", _, amount] =
-    plain.words().list() else panic("there's no settle-up to make")
-  "; settle {month}-28 {giver} {amount}"
 }
 
 type Bill = spend | buy | gift
@@ -620,7 +603,9 @@ test "making each settle-up that we're told ends even, in the month that the pla
       // Bills may repay the whole debt, but this couple keeps to the plan.
       section = adopted_section(lines).filter(line => not line.starts_with("To end the plan now"))
       expect section.last() == promise
-      lines.add(settle_as_told(section))
+      told = section[section.size - 2]
+      expect told == "{month} is on plan." or told.starts_with("To finish {month}, ")
+      lines.add("; {doing_as_told([told])}")
       if marks_final { lines.add("; final {month} Ann; final {month} Ben") }
     }
 
@@ -638,13 +623,6 @@ const no_gift_back = "a gift can't be cancelled"
 
 fn refused(line: Int, why: Str) -> CommandResult {
   CommandResult { exit_code: 1, stderr: "resplit: line {line}: {why}\n" }
-}
-
-// The words of the row that begins with `label`, with single spaces.
-fn row_of(printed: Str, label: Str) -> Text? {
-  printed.lines()
-    .first_where(line => line.starts_with(label))
-    .map(row => row.words().list().join(" "))
 }
 
 test "each cancel line takes back one copy of an expense" with scenarios {
@@ -703,7 +681,7 @@ test "cancelling an expense in the wrong year moves the current month back" with
     expect printed.ends_with(
       "\nTo finish 2025-02, Ann hands Ben 100.00.\nThe plan ends with 2025-04.\n"
     )
-    expect plan_rows(run_lines(lines, "--limit 400").stdout)[1][0] == "2025-03"
+    expect forecast_rows(run_lines(lines, "--limit 400").stdout)[1][0] == "2025-03"
   })
 }
 

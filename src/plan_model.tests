@@ -2,10 +2,10 @@
 // calls none of the library's code. It's all in the year 9999, so that the calendar's end is near.
 import ./entries { Mistake }
 import ./journal
+import ./printed { bare_words, cents_in, doing_as_told, plan_section, verdict_of }
 import ./report
 import ./resplit/adopted
 import ./resplit/preview { Preview }
-import ./resplit/shares { Money }
 
 type Who = ann | ben
 
@@ -134,12 +134,13 @@ fn told(month: Int, payer: Who, due: Int) -> Text {
   "To finish {written(month)}, {giver} hands {giver.other()} {figure(due.abs())}."
 }
 
-// The lines of the section, each with single spaces.
-fn printed_section(text: Str) -> List<Text> {
+// The summary and the plan, without the cost of running the command on a simulated machine.
+fn report_on(text: Str) -> Text {
   book = journal.parse(text)
-  after = Preview(book.ledger, book.proposed else []).after
-  progress = adopted.progress(book.ledger.plan_lines, after) else return []
-  report.adopted_plan(progress, book.names).lines().map(line => line.words().list().join(" "))
+  preview = Preview(book.ledger, book.proposed else [])
+  summary = report.summary(preview, book.names)
+  progress = adopted.progress(book.ledger.plan_lines, preview.after) else return summary
+  "{summary}\n{report.adopted_plan(progress, book.names)}"
 }
 
 // The earliest final month that refuses `event`.
@@ -174,7 +175,7 @@ test "the printed plan agrees with the model after every event" (
 
     past.push(event)
     text.add(event.text())
-    expect printed_section(text + proposed) == model_section(past, is_resplit)
+    expect plan_section(report_on(text + proposed)) == model_section(past, is_resplit)
   }
 }
 
@@ -189,30 +190,6 @@ fn journal_of(opening: (Who, Units, Units), generated: [Event]) -> Text {
   "partners ann ben\n{past.map(event => event.text()).join("")}"
 }
 
-fn bare_words(line: Str) -> List<Text> {
-  line.replace(",", "").trim_suffix(".").words().map(word => "{word}")
-}
-
-fn amount_in(word: Str) -> Money { Money.read(word) else panic("that isn't an amount") }
-
-// The settle-ups that a section asks for: the one that it tells, and each later row's Extra.
-fn doing_as_told(section: [Text]) -> Text {
-  section
-    .map(line => match bare_words(line) {
-      ["To", "finish", month, giver, "hands", _, amount] => "settle {month}-28 {giver} {amount}\n"
-      [month, payer, _, extra, "-"] => "settle {month}-28 {payer} {extra}\n"
-      else => ""
-    })
-    .join("")
-}
-
-// Who owes whom, as the report words it.
-fn verdict_of(text: Str) -> Text {
-  book = journal.parse(text)
-  printed = report.summary(Preview(book.ledger, book.proposed else []), book.names)
-  printed.lines().last() else panic("there's a verdict")
-}
-
 test "doing as a plan says ends even, or owing just what it said would remain" (
   opening: (Who, Units, Units),
   generated: List<Event>,
@@ -221,7 +198,7 @@ test "doing as a plan says ends even, or owing just what it said would remain" (
   proposed = if is_resplit { "resplit\nagree 9999-01 3:1" } else { "" }
   for end in 0..=generated.size {
     text = journal_of(opening, generated[..end])
-    section = printed_section(text + proposed)
+    section = plan_section(report_on(text + proposed))
     var promised = "ann and ben are even."
     for line in section {
       match bare_words(line) {
@@ -236,7 +213,8 @@ test "doing as a plan says ends even, or owing just what it said would remain" (
       }
     }
 
-    expect verdict_of(text + doing_as_told(section) + proposed).replace(",", "") == promised
+    expect verdict_of(report_on(text + doing_as_told(section) + proposed)).replace(",", "")
+      == promised
   }
 }
 
@@ -248,7 +226,7 @@ test "once a month has repaid all that was owed, the plan shows a way to end eve
   proposed = if is_resplit { "resplit\nagree 9999-01 3:1" } else { "" }
   for end in 0..=generated.size {
     var text = journal_of(opening, generated[..end])
-    section = printed_section(text + proposed)
+    section = plan_section(report_on(text + proposed))
 
     // Only a month that's current and open can still be finished.
     if not section.any(line => line.starts_with("To finish") or line.ends_with("on plan.")) {
@@ -258,14 +236,14 @@ test "once a month has repaid all that was owed, the plan shows a way to end eve
     rows = section.filter(line => line.starts_with("9999") and not line.ends_with("."))
     current = rows.last_where(row => not row.ends_with("-")) else panic("it has a row")
     [month, _, owed, _, repaid] = bare_words(current) else panic("that isn't a row")
-    if amount_in(repaid) < amount_in(owed) { continue }
+    if cents_in(repaid) < cents_in(owed) { continue }
 
     for line in section {
       if line.cut_text("add the line: ").1 is some(offered) { text.add("{offered}\n") }
     }
 
-    then = printed_section(text + proposed)
+    then = plan_section(report_on(text + proposed))
     expect then.last() == "The plan ends with {month}."
-    expect verdict_of(text + doing_as_told(then) + proposed) == "ann and ben are even."
+    expect verdict_of(report_on(text + doing_as_told(then) + proposed)) == "ann and ben are even."
   }
 }

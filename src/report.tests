@@ -1,5 +1,6 @@
 // Follows generated histories from a journal's text to the printed figures.
 import ./journal
+import ./printed { figures }
 import ./resplit/model { Event, aimed, cancels_gift, cancels_nothing, is_stale_mark, model_outcome }
 
 fn summary_of(text: Str) -> Text {
@@ -36,15 +37,6 @@ fn line_for(event: Event) -> Text {
     }
     :mark(month, partner) => "final 2025-0{month} {name(partner)}"
   }
-}
-
-// The figures of the row that has this label, in cents. Two spaces end a label.
-fn figures(report: Str, label: Str) -> List<Int> {
-  row = report.lines().first_where(line => line.starts_with("{label}  ")) else return []
-  row.trim_prefix(label).words().map(word => {
-    if word == "-" { return 0 }
-    word.replace(",", "").replace(".", "").to_int() else panic("that isn't a figure")
-  })
 }
 
 fn is_too_late(past: [Event], event: Event) -> Bool {
