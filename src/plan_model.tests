@@ -44,6 +44,13 @@ fn Event.text(self) -> Text {
   }
 }
 
+// A debt in the first month, and a plan for it from the second.
+data Opening { debtor: Who, quarter: Units, limit: Units }
+
+fn Opening.events(self) -> List<Event> {
+  [:spend(1, @debtor.other(), @quarter), :plan(2, @debtor, @limit)]
+}
+
 // A resplit gives Ann three quarters of each open month.
 fn really_repaid(events: [Event], is_resplit: Bool, month: Int, payer: Who) -> Int {
   anns_quarters = if is_resplit and not events.has(:both_mark(month)) { 3 } else { 2 }
@@ -135,8 +142,9 @@ fn told(month: Int, payer: Who, due: Int) -> Text {
 }
 
 // The summary and the plan, without the cost of running the command on a simulated machine.
-fn report_on(text: Str) -> Text {
-  book = journal.parse(text)
+fn report_on(text: Str, is_resplit: Bool) -> Text {
+  proposed = if is_resplit { "resplit\nagree 9999-01 3:1" } else { "" }
+  book = journal.parse("{text}{proposed}")
   preview = Preview(book.ledger, book.proposed else [])
   summary = report.summary(preview, book.names)
   progress = adopted.progress(book.ledger.plan_lines, preview.after) else return summary
@@ -154,15 +162,12 @@ fn refusing_month(past: [Event], event: Event) -> Int? {
 }
 
 test "the printed plan agrees with the model after every event" (
-  opening: (Who, Units, Units),
+  opening: Opening,
   generated: List<Event>,
   is_resplit: Bool,
 ) {
-  (debtor, quarter, limit) = opening
-  debt_and_plan: List<Event> = [:spend(1, debtor.other(), quarter), :plan(2, debtor, limit)]
-  proposed = if is_resplit { "resplit\nagree 9999-01 3:1" } else { "" }
   var past = List<Event>(), text = "partners ann ben\n"
-  for event in debt_and_plan + generated {
+  for event in opening.events() + generated {
     if refusing_month(past, event) is some(month) {
       message = "line {text.count("\n") + 1}: both partners have marked {written(month)} final"
       _ = journal.parse(text + event.text()) catch Mistake(mistake) {
@@ -175,14 +180,13 @@ test "the printed plan agrees with the model after every event" (
 
     past.push(event)
     text.add(event.text())
-    expect plan_section(report_on(text + proposed)) == model_section(past, is_resplit)
+    expect plan_section(report_on(text, is_resplit)) == model_section(past, is_resplit)
   }
 }
 
-// A journal that opens with a debt and a plan for it, and has each event that isn't refused.
-fn journal_of(opening: (Who, Units, Units), generated: [Event]) -> Text {
-  (debtor, quarter, limit) = opening
-  var past: List<Event> = [:spend(1, debtor.other(), quarter), :plan(2, debtor, limit)]
+// A journal with the opening, and each later event that isn't refused.
+fn journal_of(opening: Opening, generated: [Event]) -> Text {
+  var past = opening.events()
   for event in generated {
     if refusing_month(past, event) is none { past.push(event) }
   }
@@ -191,14 +195,13 @@ fn journal_of(opening: (Who, Units, Units), generated: [Event]) -> Text {
 }
 
 test "doing as a plan says ends even, or owing just what it said would remain" (
-  opening: (Who, Units, Units),
+  opening: Opening,
   generated: List<Event>,
   is_resplit: Bool,
 ) {
-  proposed = if is_resplit { "resplit\nagree 9999-01 3:1" } else { "" }
   for end in 0..=generated.size {
     text = journal_of(opening, generated[..end])
-    section = plan_section(report_on(text + proposed))
+    section = plan_section(report_on(text, is_resplit))
     var promised = "ann and ben are even."
     for line in section {
       match bare_words(line) {
@@ -213,20 +216,19 @@ test "doing as a plan says ends even, or owing just what it said would remain" (
       }
     }
 
-    expect verdict_of(report_on(text + doing_as_told(section) + proposed)).replace(",", "")
+    expect verdict_of(report_on(text + doing_as_told(section), is_resplit)).replace(",", "")
       == promised
   }
 }
 
 test "once a month has repaid all that was owed, the plan shows a way to end even in it" (
-  opening: (Who, Units, Units),
+  opening: Opening,
   generated: List<Event>,
   is_resplit: Bool,
 ) {
-  proposed = if is_resplit { "resplit\nagree 9999-01 3:1" } else { "" }
   for end in 0..=generated.size {
     var text = journal_of(opening, generated[..end])
-    section = plan_section(report_on(text + proposed))
+    section = plan_section(report_on(text, is_resplit))
 
     // Only a month that's current and open can still be finished.
     if not section.any(line => line.starts_with("To finish") or line.ends_with("on plan.")) {
@@ -242,8 +244,8 @@ test "once a month has repaid all that was owed, the plan shows a way to end eve
       if line.cut_text("add the line: ").1 is some(offered) { text.add("{offered}\n") }
     }
 
-    then = plan_section(report_on(text + proposed))
+    then = plan_section(report_on(text, is_resplit))
     expect then.last() == "The plan ends with {month}."
-    expect verdict_of(report_on(text + doing_as_told(then) + proposed)) == "ann and ben are even."
+    expect verdict_of(report_on(text + doing_as_told(then), is_resplit)) == "ann and ben are even."
   }
 }
