@@ -1,28 +1,11 @@
 // These tests run the real main on a simulated machine.
 import server/scenarios { CommandResult, run_command, write_file }
+import ./command {
+  below_resplit, bens_rent, complaint, refused, resplit, run_lines, started, two_months, with_tool,
+}
 import ./printed { cents_in, doing_as_told, forecast_rows, plan_section, row_of }
 import ./resplit/samples { month_of }
 import ./resplit/shares { Money }
-
-const two_months = """
-  partners Ann Ben
-  income 2025-01-01 Ann 6000
-  income 2025-01-01 Ben 4000
-  spend 2025-01-01 Ann 2000 rent
-  spend 2025-02-01 Ann 2000 rent
-  gift spend 2025-02-14 Ben 90 dining
-  buy 2025-02-10 Ben 5000 transport car
-  settle 2025-02-28 Ann 500
-  final 2025-01 Ann
-  final 2025-01 Ben
-  resplit
-  """
-
-fn with_tool(scene: fn()) { scenarios.run(main, autostart: false, scene) }
-
-fn resplit(changes: Str, options: Str = "") -> CommandResult {
-  run_command("- {options}", input: "{two_months}\n{changes}")
-}
 
 test "a resplit is reported by month, by stake and in total" with scenarios {
   expected = """
@@ -74,10 +57,7 @@ test "each expense can be listed" with scenarios {
 
 test "a bad journal exits with 1, and one that can't be read with 2" with scenarios {
   with_tool(() => {
-    expect resplit("agree soon evenly") == CommandResult {
-      exit_code: 1,
-      stderr: "resplit: line 12: soon isn't a month like 2025-01\n",
-    }
+    expect resplit("agree soon evenly") == refused(12, "soon isn't a month like 2025-01")
 
     write_file("unknown", "partners A B\nspend 2025-01-01 A 1 tea\nagree 2025-01 by-income")
     expect run_command("unknown").stderr.contains("enter what A earned from 2025-01-01")
@@ -117,10 +97,8 @@ test "a limit adds a plan, which follows the new agreement" with scenarios {
 test "a plan that can't work is refused" with scenarios {
   agreement = "agree 2025-01 by-income"
   with_tool(() => {
-    expect resplit(agreement, "--limit 300 --from 2025-01") == CommandResult {
-      exit_code: 1,
-      stderr: "resplit: there's no plan, since both partners have marked 2025-01 final\n",
-    }
+    expect resplit(agreement, "--limit 300 --from 2025-01")
+      == complaint("there's no plan, since both partners have marked 2025-01 final")
 
     expect resplit(agreement, "--limit 1 --from 9999-01").stderr.contains("no temporary split")
     expect resplit(agreement, "--limit=-1").exit_code == 2
@@ -147,10 +125,8 @@ test "the ends of the calendar and of the amounts are refused in words" with sce
   with_tool(() => {
     too_late = run_command("- --limit 5", input: journal_of_one)
     expect too_late.exit_code == 1 and too_late.stderr.contains("no temporary split")
-    expect run_command("-", input: "{journal_of_one}settle 2025-01-01 B 0.01") == CommandResult {
-      exit_code: 1,
-      stderr: "resplit: line 3: the amounts add up to more than 92233720368547758.07\n",
-    }
+    expect run_command("-", input: "{journal_of_one}settle 2025-01-01 B 0.01")
+      == refused(3, "the amounts add up to more than 92233720368547758.07")
   })
 }
 
@@ -206,24 +182,16 @@ test "every limit is read as it's written, or else refused" with scenarios {
   })
 }
 
-// Runs Ann and Ben's journal, whose other lines are separated by semicolons.
-fn run_lines(lines: Str, options: Str = "") -> CommandResult {
-  run_command("- {options}", input: "partners Ann Ben\n{lines.replace("; ", "\n")}")
-}
-
 const ben_marks = "spend 2025-02-01 Ann 100 rent; final 2025-02 Ben"
 
-fn ben_must_mark_again(line: Int) -> CommandResult {
-  CommandResult {
-    exit_code: 1,
-    stderr: "resplit: line {line}: Ben must mark 2025-02 again, since it changed after their mark\n",
-  }
+fn stale_mark(month: Str) -> Text {
+  "Ben must mark {month} again, since it changed after their mark"
 }
 
 test "a partner isn't bound to figures that they never marked" with scenarios {
   changed = "{ben_marks}; agree 2025-01 0:1; spend 2025-02-01 Ann 9000 rent"
   with_tool(() => {
-    expect run_lines("{changed}; final 2025-02 Ann") == ben_must_mark_again(6)
+    expect run_lines("{changed}; final 2025-02 Ann") == refused(6, stale_mark("2025-02"))
 
     marked_again = run_lines("{changed}; final 2025-02 Ben; final 2025-02 Ann").stdout
     expect marked_again.contains(" final\n") and marked_again.ends_with("Ben owes Ann 9,100.00.\n")
@@ -234,7 +202,8 @@ test "a mark doesn't cover a later entry, or other shares" with scenarios {
   change =
     each("settle 2025-02-20 Ben 10", "gift spend 2025-02-14 Ann 5 flowers", "agree 2025-01 1:3")
   with_tool(() => {
-    expect run_lines("{ben_marks}; {change}; final 2025-02 Ann") == ben_must_mark_again(5)
+    expect run_lines("{ben_marks}; {change}; final 2025-02 Ann")
+      == refused(5, stale_mark("2025-02"))
   })
 }
 
@@ -254,7 +223,7 @@ test "a mark outlasts whatever leaves its month as it was" with scenarios {
 test "a mark doesn't cover shares that couldn't be worked out then" with scenarios {
   lines = "income 2025-01-01 Ann 3000; agree 2025-01 by-income; {ben_marks}; "
     + "income 2025-01-01 Ben 1000; final 2025-02 Ann"
-  with_tool(() => { expect run_lines(lines) == ben_must_mark_again(7) })
+  with_tool(() => { expect run_lines(lines) == refused(7, stale_mark("2025-02")) })
 }
 
 fn how_to_follow(debtor: Str) -> Text {
@@ -281,7 +250,7 @@ test "a plan says how to end exactly even, even with an odd cent" with scenarios
 
 test "a plan shows no rounded split that would pass the limit" with scenarios {
   with_tool(() => {
-    expect run_lines("spend 2025-01-01 Ben 2000 rent", "--limit 310").stdout
+    expect run_lines(bens_rent, "--limit 310").stdout
       .contains("\n2025-02  2,000.00  1,310.00  690.00  310.00      690.00\n")
   })
 }
@@ -329,7 +298,7 @@ test "doing as a printed plan says ends even and within the limit, whoever spend
 
 // Each month of the plan for a debt of 1,000, with its extra.
 fn planned_after(lines: Str, options: Str = "") -> Text {
-  printed = run_lines("spend 2025-01-01 Ben 2000 rent; {lines}", "--limit 400 {options}").stdout
+  printed = run_lines("{bens_rent}; {lines}", "--limit 400 {options}").stdout
   forecast_rows(printed)[1..].map(step => "{step[0]} {step[4]}").join(", ")
 }
 
@@ -348,8 +317,7 @@ test "a lone mark leaves the plan as it was, wherever it is" with scenarios {
 }
 
 test "a misspelled category is pointed out once, on either side of resplit" with scenarios {
-  lines = "agree 2025-01 3:1 rnet food; spend 2025-01-01 Ben 2000 rent; "
-    + "spend 2025-01-02 Ann 100 Food"
+  lines = "agree 2025-01 3:1 rnet food; {bens_rent}; spend 2025-01-02 Ann 100 Food"
   with_tool(() => {
     expect run_lines(lines).stdout
       .contains("Note: an agreement covers rnet, which no expense has.\n")
@@ -363,9 +331,6 @@ test "a misspelled category is pointed out once, on either side of resplit" with
   })
 }
 
-// Ann owes 1,000 for January, and repays up to 400 a month from February.
-const started = "spend 2025-01-01 Ben 2000 rent; plan 2025-02 Ann 400"
-
 // The rows and sentences that follow who owes whom, each with single spaces.
 fn adopted_section(lines: Str) -> List<Text> {
   ran = run_lines(lines)
@@ -375,7 +340,7 @@ fn adopted_section(lines: Str) -> List<Text> {
 }
 
 test "an adopted plan has a row for each month until the debt is cleared" with scenarios {
-  debt = each("spend 2025-01-01 Ben 2000 rent", "buy 2025-01-01 Ben 2000 transport car")
+  debt = each(bens_rent, "buy 2025-01-01 Ben 2000 transport car")
   with_tool(() => {
     expect adopted_section("{debt}; plan 2025-02 Ann 400") == [
       "2025-02 Ann 1,000.00 400.00 -",
@@ -525,10 +490,8 @@ test "a final month counts as it went, and no later plan line can cover it" with
       "The plan ends with 2025-05.",
     ]
 
-    expect run_lines("{marked}; final 2025-02 Ben; plan 2025-01 Ann 100") == CommandResult {
-      exit_code: 1,
-      stderr: "resplit: line 7: both partners have marked 2025-02 final\n",
-    }
+    expect run_lines("{marked}; final 2025-02 Ben; plan 2025-01 Ann 100")
+      == refused(7, "both partners have marked 2025-02 final")
 
     between_marks = "{marked}; plan 2025-02 Ann 500; final 2025-02 Ben"
     expect row_of(run_lines(between_marks).stdout, "2025-02") == "2025-02 0.00 0.00 0.00 final"
@@ -542,25 +505,23 @@ test "a final month counts as it went, and no later plan line can cover it" with
 }
 
 test "a bad plan line is refused with its number" with scenarios {
-  (lines, complaint) = each(
-    ("plan 2025-02 400", "line 4: expected: plan MONTH PAYER MONTHLY-LIMIT"),
-    ("plan 2025-02 Cy 400", "line 4: Cy is neither Ann nor Ben"),
-    ("plan 2025-02 Ann -5", "line 4: an amount can't be negative"),
-    ("plan 2025-02 Ann 1.200", "line 4: 1.200 has more than two decimal places"),
-    ("plan 2025-02..2025-04 Ann 400", "line 4: 2025-02..2025-04 isn't a month like 2025-01"),
-    ("resplit; plan 2025-02 Ann 400", "line 5: only income and agree lines can follow resplit"),
+  (lines, number, why) = each(
+    ("plan 2025-02 400", 4, "expected: plan MONTH PAYER MONTHLY-LIMIT"),
+    ("plan 2025-02 Cy 400", 4, "Cy is neither Ann nor Ben"),
+    ("plan 2025-02 Ann -5", 4, "an amount can't be negative"),
+    ("plan 2025-02 Ann 1.200", 4, "1.200 has more than two decimal places"),
+    ("plan 2025-02..2025-04 Ann 400", 4, "2025-02..2025-04 isn't a month like 2025-01"),
+    ("resplit; plan 2025-02 Ann 400", 5, below_resplit),
   )
   with_tool(() => {
-    expect run_lines("{started}; {lines}")
-      == CommandResult { exit_code: 1, stderr: "resplit: {complaint}\n" }
+    expect run_lines("{started}; {lines}") == refused(number, why)
   })
 }
 
 test "a forecast ignores an adopted plan, and is printed after it" with scenarios {
-  rent = "spend 2025-01-01 Ben 2000 rent"
   options = each("--limit 300", "--limit 300 --from 2025-06")
   with_tool(() => {
-    forecast = run_lines(rent, options).stdout.trim_prefix(run_lines(rent).stdout)
+    forecast = run_lines(bens_rent, options).stdout.trim_prefix(run_lines(bens_rent).stdout)
     expect forecast.starts_with("\nCatch-up plan: Ann pays extra for 4 months\n")
     expect run_lines(started, options).stdout == run_lines(started).stdout + forecast
   })
@@ -614,16 +575,10 @@ test "making each settle-up that we're told ends even, in the month that the pla
   })
 }
 
-const bens_rent = "spend 2025-01-01 Ben 2000 rent"
-
 const no_match =
   "no expense above is left with this kind, date, payer, amount, category and note or name"
 
 const no_gift_back = "a gift can't be cancelled"
-
-fn refused(line: Int, why: Str) -> CommandResult {
-  CommandResult { exit_code: 1, stderr: "resplit: line {line}: {why}\n" }
-}
 
 test "each cancel line takes back one copy of an expense" with scenarios {
   (twice, cancel) = ("{bens_rent}; {bens_rent}", "cancel {bens_rent}")
@@ -697,21 +652,21 @@ test "a cancelled expense needs no income, and leaves its category unused" with 
 
 test "a cancel line that can't be carried out is refused with its number" with scenarios {
   no_expense = "only an expense can be cancelled, so copy its line after cancel"
-  (lines, refusal) = each(
+  (lines, expected) = each(
     ("cancel", refused(4, no_expense)),
     ("cancel spend 2025-01-01 Ben 2000.01 rent", refused(4, no_match)),
     ("cancel spend 2025-01-02 Ben 2000 rent", refused(4, no_match)),
     ("cancel spend 2025-01-01 Ann 2000 rent", refused(4, no_match)),
     ("cancel gift {bens_rent}", refused(4, no_gift_back)),
     ("cancel settle 2025-01-31 Ann 50", refused(4, no_expense)),
-    ("resplit; cancel {bens_rent}", refused(5, "only income and agree lines can follow resplit")),
+    ("resplit; cancel {bens_rent}", refused(5, below_resplit)),
     (
       "final 2025-01 Ann; final 2025-01 Ben; cancel {bens_rent}",
       refused(6, "both partners have marked 2025-01 final"),
     ),
   )
   with_tool(() => {
-    expect run_lines("{bens_rent}; settle 2025-01-31 Ann 50; {lines}") == refusal
+    expect run_lines("{bens_rent}; settle 2025-01-31 Ann 50; {lines}") == expected
   })
 }
 
@@ -727,7 +682,7 @@ test "a cancel line takes back no expense below it, and none of another kind" wi
 test "a partner isn't bound to a correction that they never marked" with scenarios {
   corrected = "{ben_marks}; cancel spend 2025-02-01 Ann 100 rent; spend 2025-02-01 Ben 100 rent"
   with_tool(() => {
-    expect run_lines("{corrected}; final 2025-02 Ann") == ben_must_mark_again(6)
+    expect run_lines("{corrected}; final 2025-02 Ann") == refused(6, stale_mark("2025-02"))
     expect run_lines("{corrected}; final 2025-02 Ben; final 2025-02 Ann").stdout
       .ends_with("\nAnn owes Ben 50.00.\n")
   })
@@ -931,11 +886,7 @@ test "nor does it make another purchase, partner or note, or a category" with sc
 }
 
 fn already_counted(month: Str) -> CommandResult {
-  CommandResult {
-    exit_code: 1,
-    stderr: "resplit: there's no plan, since {month} is already part of the balance: "
-      + "start after it\n",
-  }
+  complaint("there's no plan, since {month} is already part of the balance: start after it")
 }
 
 test "a forecast doesn't repay a debt before it exists" with scenarios {
@@ -971,7 +922,7 @@ test "a mark outlasts entering an expense again only if the order is the same" w
   marked = "{tea}; {jam}; final 2025-01 Ben"
   with_tool(() => {
     expect run_lines("{marked}; cancel {tea}; {tea}; final 2025-01 Ann")
-      == refused(7, "Ben must mark 2025-01 again, since it changed after their mark")
+      == refused(7, stale_mark("2025-01"))
 
     printed = run_lines("{marked}; cancel {jam}; {jam}; final 2025-01 Ann").stdout
     expect row_of(printed, "2025-01") == "2025-01 14.00 7.00 7.00 final"
@@ -1008,8 +959,7 @@ test "the line that's offered after a resplit has to go above it" with scenarios
   with_tool(() => {
     expect adopted_section("{paid}; {proposal}").last()
       == "To end the plan now instead, add the line: {line}"
-    expect run_lines("{paid}; {proposal}; {line}")
-      == refused(7, "only income and agree lines can follow resplit")
+    expect run_lines("{paid}; {proposal}; {line}") == refused(7, below_resplit)
     expect adopted_section("{paid}; {line}; {proposal}")[1..]
       == ["2025-02 is on plan.", "The plan ends with 2025-02."]
   })
@@ -1019,10 +969,8 @@ test "a forecast is refused as final only if it starts in the final month" with 
   lines = "{bens_rent}; final 2025-01 Ann; final 2025-01 Ben"
   with_tool(() => {
     expect run_lines(lines, "--limit 400 --from 2024-12") == already_counted("2025-01")
-    expect run_lines(lines, "--limit 400 --from 2025-01") == CommandResult {
-      exit_code: 1,
-      stderr: "resplit: there's no plan, since both partners have marked 2025-01 final\n",
-    }
+    expect run_lines(lines, "--limit 400 --from 2025-01")
+      == complaint("there's no plan, since both partners have marked 2025-01 final")
   })
 }
 
