@@ -42,3 +42,7 @@ pub fn complaint(why: Str) -> CommandResult {
 pub fn refused(line: Int, why: Str) -> CommandResult { complaint("line {line}: {why}") }
 
 pub const below_resplit = "only income and agree lines can follow resplit"
+
+// Generated amounts, for a debt that's cleared within a few years.
+pub type Cents = Int where 100 <= it <= 200_000
+pub type LimitCents = Int where 5000 <= it <= 200_000
