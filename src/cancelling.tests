@@ -120,7 +120,7 @@ test "a gift can't be cancelled, so it can't be entered again as a purchase" wit
   })
 }
 
-test "that a gift can't be cancelled comes before any other refusal" with scenarios {
+test "cancelling a gift is refused as just that, before any other refusal" with scenarios {
   above = each("final 2025-01 Ann; final 2025-01 Ben", "{bens_rent}; resplit")
   with_tool(() => {
     expect run_lines("gift {bens_rent}; {above}; cancel gift {bens_rent}")

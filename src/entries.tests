@@ -25,7 +25,7 @@ test "a cancel line is read as the expense that follows the word" {
   expect mistake_in("cancel gift") == "expected spend or buy after gift"
 }
 
-test "the other entries are read" {
+test "settle, income, final, plan and agree lines are read" {
   expect entry("settle 2025-01-02 Ben 5")
     == :settle_up(SettleUp { date: day("2025-01-02"), payer: :second, amount: 5 })
   expect entry("income 2025-01-02 Ann 0") == :change(earns(:first, "2025-01-02", 0))

@@ -4,7 +4,6 @@ import ./command { refused, run_lines, with_tool }
 import ./printed { row_of }
 
 const ben_marks = "spend 2025-02-01 Ann 100 rent; final 2025-02 Ben"
-
 const tea = "spend 2025-01-05 Ann 8 tea"
 
 fn stale_mark(month: Str) -> Text {

@@ -42,7 +42,7 @@ test "a control character doesn't take rent out of its agreement" with scenarios
   })
 }
 
-test "nor does it make another purchase, partner or note, or a category" with scenarios {
+test "a control character makes no new purchase, partner, note or category" with scenarios {
   car = "buy 2025-01-01 Ben 100 transport car; buy 2025-01-01 Ben\u{7f} 100 transport c\u{7f}ar"
   food = "spend 2025-01-01 Ben 100 food market"
   with_tool(() => {

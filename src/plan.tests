@@ -257,7 +257,7 @@ test "a plan says what it doesn't cover, whoever owes it" with scenarios {
   })
 }
 
-test "a plan that ends even, or says what it leaves unpaid, adds nothing to that" with scenarios {
+test "a plan that ends even, or says what it leaves unpaid, has no remainder" with scenarios {
   (lines, ending) = each(
     ("", "ends with 2025-04"),
     ("spend 2025-02-20 Ben 100 food", "ends with 2025-04"),
@@ -292,7 +292,7 @@ test "a payer who pays off early is offered the line that ends the plan" with sc
   })
 }
 
-test "so is one whose bills repaid more than the debt" with scenarios {
+test "a payer whose bills overpaid the debt is offered the line that ends the plan" with scenarios {
   lines = "{started}; spend 2025-02-01 Ann 2200 rent"
   with_tool(() => {
     expect adopted_section(lines)[3..]
@@ -302,7 +302,7 @@ test "so is one whose bills repaid more than the debt" with scenarios {
   })
 }
 
-test "the offer comes last, even after a pause or a remainder" with scenarios {
+test "the offer to end a plan comes last, even after a pause or a remainder" with scenarios {
   (line, last_sentence) = each(
     ("plan 2025-02 Ann 0", "The plan leaves 1,000.00 unpaid."),
     ("plan 2025-02 Ann 400; plan 2025-03 Ben 0", still_owes("Ann", "Ben", "600.00")),

@@ -153,7 +153,7 @@ fn adopted_plan_of(text: Str) -> Text {
   adopted_plan(progress, book.names)
 }
 
-test "nor can the names in an adopted plan" {
+test "the names in an adopted plan can't send control characters to the terminal" {
   (ann, ben) = ("Ann\u{1b}[2J", "Ben\u{1b}[2J")
   printed = adopted_plan_of(
     "partners {ann} {ben}\nsettle 2025-01-01 {ben} 9\nsettle 2025-02-01 {ben} 1\n"

@@ -125,7 +125,7 @@ test "what's owed when the last line is over is the remainder" {
   expect progress_of(book).remainder == Debt { debtor: :first, amount: 600 }
 }
 
-test "so is too much repaid in the calendar's last month" {
+test "too much repaid in the calendar's last month is a remainder for the other partner" {
   var book = started()
   book.adopt(repays(:first, "2025-02", 0))
   book.add_settle_up(SettleUp { date: day("9999-12-31"), payer: :first, amount: 1000.01 })

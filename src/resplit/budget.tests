@@ -14,7 +14,7 @@ test "a month with no spending lowers the average" {
   expect budget_after(history) == ["food 100.00"]
 }
 
-test "only the last twelve months count" {
+test "only the last twelve months count toward the budget" {
   history = [
     spent("2024-12-31", :first, 999, "rent"),
     spent("2025-01-01", :first, 120, "food"),

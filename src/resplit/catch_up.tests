@@ -17,7 +17,7 @@ fn plan_for(ledger: Ledger, limit: Amount, start: Str = "2026-01") -> List<Step>
 
 fn extras(steps: [Step]) -> Text { steps.map(step => "{step.extra}").join(" ") }
 
-test "the last month takes only what's left" {
+test "a forecast's last month takes only what's left" {
   expect extras(plan_for(resplit_year(), 700)) == "700.00 700.00 700.00 300.00"
   expect extras(plan_for(resplit_year(), 600)) == "600.00 600.00 600.00 600.00"
   expect extras(plan_for(resplit_year(), 799.99)) == "799.99 799.99 799.99 0.03"

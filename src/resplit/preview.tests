@@ -18,7 +18,7 @@ test "a category that no expense has is pointed out" {
   expect Preview(even_year(), [covering(["rent", "rnet"])]).unused_categories == [Mention("rnet")]
 }
 
-test "so is one that the ledger's own agreements name, once and as it was first spelled" {
+test "an unused category in the ledger's own agreements is pointed out once, as first spelled" {
   var ledger = even_year()
   ledger.apply(covering(["Rnet", "RENT"]))
   expect Preview(ledger, []).unused_categories == [Mention("Rnet")]

@@ -18,7 +18,11 @@ test "the largest amount can be divided by the largest weights" {
   expect (shares.first.units, shares.second.units) == (most / 2 + 1, most / 2)
 }
 
-test "it doesn't matter who is named first" (ratio: Ratio, amount: Amount, payer: Partner) {
+test "an amount is divided the same way, whichever partner is named first" (
+  ratio: Ratio,
+  amount: Amount,
+  payer: Partner,
+) {
   swapped = Ratio { first: ratio.second, second: ratio.first }
   expect ratio.divide(amount, payer).first == swapped.divide(amount, payer.other()).second
 }

@@ -33,7 +33,7 @@ test "a stake that was given stays with whoever received it" {
   expect ledger.statement().owed_by(:second).stakes == 0
 }
 
-test "the giver can't take that stake back" {
+test "a giver can't take back the stake that they gave" {
   gift = as_gift(bought("2025-03-10", :first, 6000, "car"))
   var ledger = Ledger()
   ledger.add_expense(gift)
