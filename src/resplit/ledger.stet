@@ -7,6 +7,7 @@ import ./budget { Budget }
 import ./expenses { Category, Expense }
 import ./incomes { NoIncome }
 import ./shares { Amount, Money, Partner, Shares }
+import ./snapshot { Snapshot }
 import ./statement { Month, SettleUp, Statement }
 import ./terms { Change, Mention, Terms }
 
@@ -36,19 +37,20 @@ type Page = open(Entries) | final(Month)
 
 data Entries { expenses: List<Expense> = [], settle_ups: List<SettleUp> = [], mark: Mark? = none }
 
-// A partner's mark, and the month as it stood then. Entries are added at the end, so until one is
-// cancelled it's enough to know how many there were.
+// A partner's mark, and the month as it stood then.
 data Mark {
   partner: Partner,
+  expenses: Snapshot,
   shares: List<Shares?>,  // Those of each expense, or none if an income was missing.
-  settle_up_count: Int,
-  expenses: List<Expense>? = none,  // Those that were marked, once the month has had a cancelling.
+  settle_up_count: Int,   // Settle-ups are only ever added at the end.
 }
 
 // An expense that can't be split now doesn't count, since its shares may turn out the same.
 fn Mark.is_outdated_by(self, later: Mark, expenses_now: [Expense]) -> Bool {
-  if @expenses is some(marked) and marked != expenses_now { return true }
-  if later.shares.size != @shares.size or later.settle_up_count != @settle_up_count { return true }
+  if not @expenses.is_current(expenses_now) or later.settle_up_count != @settle_up_count {
+    return true
+  }
+
   any at, shares in later.shares { shares is not none and shares != @shares[at] }
 }
 
@@ -95,19 +97,16 @@ fn Entries.split(self, month: YearMonth, terms: Terms) -> Month {
 
 fn Entries.new_mark(self, partner: Partner, month: YearMonth, terms: Terms) -> Mark {
   claim result.partner == partner and result.settle_up_count == @settle_ups.size
-  claim result.shares.size == @expenses.size and result.expenses is none
+  claim result.shares.size == @expenses.size and result.expenses.is_of(@expenses, @expenses)
   claim every at, shares in result.shares { shares == terms.shares_due(month, @expenses[at]) }
 
   month_terms = terms.in_month(month)
   shares = @expenses.map(expense => month_terms.shares(expense))
-  Mark { partner, shares, settle_up_count: @settle_ups.size }
+  Mark { partner, expenses: Snapshot(@expenses), shares, settle_up_count: @settle_ups.size }
 }
 
 fn Entries.remove_expense(edit self, at: Int) {
-  if edit @mark is some(mark) and mark.expenses is none {
-    mark.expenses = copy @expenses[..mark.shares.size]
-  }
-
+  if edit @mark is some(mark) { mark.expenses.detach(@expenses) }
   _ = @expenses.remove(at)
 }
 
@@ -155,9 +154,7 @@ pub type Ledger {
   claim every _, page in @pages {
     if page is :open(entries) {
       not entries.is_empty()
-        and if entries.mark is some(mark) and mark.expenses is none {
-          mark.shares.size <= entries.expenses.size
-        }
+        and if entries.mark is some(mark) { mark.expenses.is_intact(entries.expenses) }
     }
   }
   claim @turnover.units == @pages.values().sum(page => page.cents())
@@ -202,13 +199,7 @@ spec fn Ledger.first_mark(self, month: YearMonth) -> Mark? {
 pub spec fn Ledger.was_marked_in(self, earlier: Ledger, month: YearMonth) -> Bool {
   mark = @first_mark(month) else return false
   (expenses, settle_ups) = (earlier.expenses_in(month), earlier.settle_ups_in(month))
-  has_marked_expenses = if mark.expenses is some(marked) {
-    marked == expenses
-  } else {
-    expenses.is_prefix_of(@expenses_in(month))
-  }
-
-  has_marked_expenses
+  mark.expenses.is_of(expenses, @expenses_in(month))
     and settle_ups.is_prefix_of(@settle_ups_in(month))
     and mark.settle_up_count == settle_ups.size
     and mark.shares.size == expenses.size
