@@ -151,19 +151,13 @@ pub fn plan(
     every step in result { not ledger.is_final(step.month) }
   }
 
-  // No debt is repaid before it exists: the whole balance comes from the months before `start`.
+  // The whole balance comes from the months before `start`. So no debt is repaid before it exists,
+  // and no step's month has anything recorded that would add to its extra or take from it.
   claim if succeeds { owes_nothing_from(ledger, start, debt.debtor) }
 
-  // That refusal names the earliest month from `start` that has moved the balance.
+  // A refusal names the first month if that's final, or the earliest that has moved the balance.
+  claim if ledger.is_final(start) { fails Refusal.month_is_final(named) and named == start }
   claim if fails AlreadyCounted { month } { is_first_moved(ledger, start, month, debt.debtor) }
-
-  // What the debtor has already repaid in a month counts toward its limit.
-  claim if succeeds {
-    every step in result {
-      owed_for(ledger, step.month, debt.debtor) is some(recorded)
-        and step.extra.units - recorded <= limit.units
-    }
-  }
 
   // Whatever is spent and whoever pays, following it keeps within the limit and leaves them even.
   claim every lived: List<Month> {
@@ -171,13 +165,6 @@ pub fn plan(
       debt.amount.units + lived.sum(month => shortfall(month, debt.debtor)) == 0
         and every month in lived { -shortfall(month, debt.debtor) <= limit.units }
     }
-  }
-
-  // The real share is for all of a month, so bearing it also settles whatever the ledger has as
-  // owed for that month. That mustn't take the plan past the debt.
-  claim if succeeds {
-    result.sum(step => step.extra.units + (owed_for(ledger, step.month, debt.debtor) else 0))
-      == debt.amount.units
   }
 
   // It repays exactly the debt, and something is still owed at the start of each of its months.
@@ -213,6 +200,8 @@ pub fn plan(
 
   claim terminates
 
+  // The loop would refuse a final month too. But a first month that's final has often moved the
+  // balance as well, and it's to be refused as final, so this has to come before the next test.
   if ledger.is_final(start) { fail Refusal.month_is_final(start) }
   if first_moved(ledger, start, debt.debtor) is some(month) { fail AlreadyCounted { month } }
 
@@ -220,7 +209,6 @@ pub fn plan(
   while owed > 0 {
     decreases 10_000 * 12 - steps.size  // The calendar has this many months.
     invariant owed.units == debt.amount.units - steps.sum(done => done.extra.units)
-    invariant every done in steps { owed_for(ledger, done.month, debt.debtor) == 0 }
 
     // Any run that had room for the whole debt still has room for what's left.
     invariant every months: List<YearMonth> {
