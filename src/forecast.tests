@@ -15,13 +15,13 @@ fn already_counted(month: Str) -> CommandResult {
   complaint("there's no plan, since {month} is already part of the balance: start after it")
 }
 
-// Each month of the plan for a debt of 1,000, with its extra.
-fn planned_after(lines: Str, options: Str = "") -> Text {
+// Each month of the forecast for a debt of 1,000, with its extra.
+fn forecast_after(lines: Str, options: Str = "") -> Text {
   printed = run_lines("{bens_rent}; {lines}", "--limit 400 {options}").stdout
   forecast_rows(printed)[1..].map(step => "{step[0]} {step[4]}").join(", ")
 }
 
-test "a limit adds a plan, which follows the new agreement" with scenarios {
+test "a limit adds a forecast, which follows the new agreement" with scenarios {
   expected = """
     Catch-up plan: Ann pays extra for 3 months
     Month    Expected       Ann     Ben   Extra  Still owed
@@ -36,11 +36,11 @@ test "a limit adds a plan, which follows the new agreement" with scenarios {
     expect resplit(agreement, "--limit 300").stdout.ends_with(expected)
     expect resplit(agreement, "--limit 300 --from 2026-03").stdout
       .ends_with(expected.replace("2025", "2026"))
-    expect resplit("", "--limit 300") == resplit("")  // They're even, so there's nothing to plan.
+    expect resplit("", "--limit 300") == resplit("")  // They're even, so there's no forecast.
   })
 }
 
-test "the second partner's plan is printed in the same columns" with scenarios {
+test "the second partner's forecast is printed in the same columns" with scenarios {
   expected = """
     Catch-up plan: Ben pays extra for 2 months
     Month    Expected     Ann       Ben   Extra  Still owed
@@ -54,7 +54,7 @@ test "the second partner's plan is printed in the same columns" with scenarios {
   })
 }
 
-test "a plan shows no rounded split that would pass the limit" with scenarios {
+test "a forecast shows no rounded split that would pass the limit" with scenarios {
   with_tool(() => {
     expect run_lines(bens_rent, "--limit 310").stdout
       .contains("\n2025-02  2,000.00  1,310.00  690.00  310.00      690.00\n")
@@ -85,29 +85,31 @@ test "a forecast needs the incomes of just the months that it reaches" with scen
   })
 }
 
-test "one stray mark doesn't put the plan off, but a final month does" with scenarios {
+test "one stray mark doesn't put the forecast off, but a final month does" with scenarios {
   with_tool(() => {
-    expect planned_after("final 2052-01 Ben") == "2025-02 400.00, 2025-03 400.00, 2025-04 200.00"
-    expect planned_after("final 2052-01 Ben; final 2052-01 Ann")
+    expect forecast_after("final 2052-01 Ben") == "2025-02 400.00, 2025-03 400.00, 2025-04 200.00"
+    expect forecast_after("final 2052-01 Ben; final 2052-01 Ann")
       == "2052-02 400.00, 2052-03 400.00, 2052-04 200.00"
   })
 }
 
-test "a lone mark leaves the plan as it was, wherever it is" with scenarios {
+test "a lone mark leaves the forecast as it was, wherever it is" with scenarios {
   month = each("2024-12", "2025-01", "2025-02", "2025-04", "9999-12")
   mark = "final {month} {each("Ann", "Ben")}"
-  with_tool(() => { expect planned_after("{mark}; {mark}") == planned_after("") })
+  with_tool(() => {
+    expect forecast_after("{mark}; {mark}") == forecast_after("")
+  })
 }
 
 test "a forecast may come before months that left the balance alone" with scenarios {
   lines = "settle 2025-11-01 Ann 5; settle 2025-11-02 Ben 5; gift spend 2025-12-01 Ben 200 food"
   with_tool(() => {
-    expect planned_after(lines, "--from 2025-03")
+    expect forecast_after(lines, "--from 2025-03")
       == "2025-03 400.00, 2025-04 400.00, 2025-05 200.00"
   })
 }
 
-test "a plan that can't work is refused" with scenarios {
+test "a forecast that can't work is refused" with scenarios {
   agreement = "agree 2025-01 by-income"
   with_tool(() => {
     expect resplit(agreement, "--limit 300 --from 2025-01")
@@ -119,7 +121,7 @@ test "a plan that can't work is refused" with scenarios {
   })
 }
 
-test "a month isn't counted in both the balance and the plan" with scenarios {
+test "a month isn't counted in both the balance and the forecast" with scenarios {
   // Either Ann has paid this month's extra already, or her share of its rent is in her debt.
   recorded = each("settle 2025-03-31 Ann 300", "spend 2025-03-01 Ben 2000 rent")
   input = two_months.replace("resplit", "agree 2025-01 by-income\n{recorded}")
@@ -136,7 +138,8 @@ test "a forecast doesn't repay a debt before it exists" with scenarios {
     expect run_lines(bens_rent, "--limit 400 --from 2019-01") == already_counted("2025-01")
     expect run_lines("{bens_rent}; {sofa}", "--limit 400 --from 2025-03")
       == already_counted("2025-12")
-    expect planned_after(sofa, "--from 2026-01") == "2026-01 400.00, 2026-02 400.00, 2026-03 300.00"
+    expect forecast_after(sofa, "--from 2026-01")
+      == "2026-01 400.00, 2026-02 400.00, 2026-03 300.00"
   })
 }
 
@@ -149,7 +152,7 @@ test "a forecast is refused as final only if it starts in the final month" with 
   })
 }
 
-test "a plan says how to end exactly even, even with an odd cent" with scenarios {
+test "a forecast says how to end exactly even, even with an odd cent" with scenarios {
   rent = "spend 2025-01-01 Ben 1000.01 rent"
   expected = """
     Catch-up plan: Ann pays extra for 2 months
@@ -166,7 +169,7 @@ test "a plan says how to end exactly even, even with an odd cent" with scenarios
   })
 }
 
-test "doing as a printed plan says ends even and within the limit, whoever spends what" (
+test "doing as a printed forecast says ends even and within the limit, whoever spends what" (
   rent: Cents,
   limit: LimitCents,
   is_ann_debtor: Bool,

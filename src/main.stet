@@ -67,15 +67,15 @@ fn describe(book: Journal, options: Options) -> Text {
       }
   }
 
-  claim before report.plan(printed, debtor, _) {
-    any catch_up.plan(_, owed, _, _, _) returned planned {
-      printed == planned and debtor == owed.debtor
+  claim before report.forecast(printed, debtor, _) {
+    any catch_up.plan(_, owed, _, _, _) returned found {
+      printed == found and debtor == owed.debtor
     }
   }
 
   // A forecast that was asked for is left out only if they're even.
   claim if succeeds and options.limit is not none {
-    report.plan called or any Preview.new returned shown { shown.after.debt() is none }
+    report.forecast called or any Preview.new returned shown { shown.after.debt() is none }
   }
 
   preview = Preview(book.ledger, book.proposed else [])
@@ -92,7 +92,7 @@ fn describe(book: Journal, options: Options) -> Text {
   if options.limit is some(limit) and preview.after.debt() is some(debt) {
     start = options.from else preview.after.next_month() else fail NeverClears {}
     steps = catch_up.plan(preview.changed, debt, limit.amount, start, typical_month(preview.after))
-    sections.push(report.plan(steps, debt.debtor, book.names))
+    sections.push(report.forecast(steps, debt.debtor, book.names))
   }
 
   sections.join("\n")

@@ -126,7 +126,7 @@ fn kind(expense: Expense) -> Text {
   if expense.is_gift { "gift" } else if expense.asset is none { "consumed" } else { "lasting" }
 }
 
-pub fn plan(steps: [Step], debtor: Partner, names: Names) -> Text {
+pub fn forecast(steps: [Step], debtor: Partner, names: Names) -> Text {
   var rows: List<List<Text>> = [
     ["Month", "Expected", names.first, names.second, "Extra", "Still owed"],
   ]

@@ -1,4 +1,4 @@
-// A catch-up plan that the couple has adopted, and how it's going on their real spending.
+// A plan that the couple has adopted, and how it's going on their real spending.
 pub module
 
 import time { YearMonth }

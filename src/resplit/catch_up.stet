@@ -1,4 +1,5 @@
-// A temporary split, in which the debtor takes on part of the other's share until they're even.
+// Forecasts a temporary split, in which the debtor takes on part of the other's share until
+// they're even. A forecast records nothing. For a plan that the couple adopts, see adopted.stet.
 pub module
 
 import time { YearMonth }
@@ -8,8 +9,9 @@ import ./ledger { Ledger, Refusal, paying_never_lowers_forecast }
 import ./shares { Amount, Partner, Shares }
 import ./statement { Debt, Month, shortfall }
 
-// One month of a plan. To follow it, the debtor bears their real share of the month plus `extra`.
-// `usual` and `temporary` only forecast the shares without and with it, so don't pay by them.
+// One month of a forecast. To follow it, the debtor bears their real share of the month plus
+// `extra`. `usual` and `temporary` only estimate the shares without and with it, so don't pay by
+// them.
 pub data Step {
   month: YearMonth,
   usual: Shares,
@@ -21,7 +23,7 @@ pub data Step {
 // The calendar would end first. Either the limit or the other partner's share is too small.
 pub data NeverClears {}
 
-// The entries for `month` have moved the balance, so a plan has to start after it. Otherwise it
+// The entries for `month` have moved the balance, so a forecast has to start after it. Otherwise it
 // would count them again, or repay them before they were owed.
 pub data AlreadyCounted { month: YearMonth }
 
@@ -117,8 +119,8 @@ fn first_moved(ledger: Ledger, start: YearMonth, partner: Partner) -> YearMonth?
   none
 }
 
-// Plans one step for each month from `start`, supposing that the couple spends `budget` in each.
-// `limit` is the most that the debtor will pay in a month beyond their usual share.
+// Forecasts one step for each month from `start`, supposing that the couple spends `budget` in
+// each. `limit` is the most that the debtor will pay in a month beyond their usual share.
 pub fn plan(
   ledger: Ledger,
   debt: Debt,
@@ -189,7 +191,7 @@ pub fn plan(
     every at, step in result { start.months_until(step.month) == at }
   }
 
-  // If some run of months has room for the debt, there's a plan, and it takes no longer.
+  // If some run of months has room for the debt, there's a forecast, and it takes no longer.
   claim every months: List<YearMonth> {
     if owes_nothing_from(ledger, start, debt.debtor)
         and is_open_run(months, start, ledger, budget)

@@ -341,8 +341,8 @@ pub fn Ledger.apply(edit self, change: Change) {
   @terms.apply(change)
 }
 
-// Adopts, changes or pauses a catch-up plan. It's refused if the line's month or a later one is
-// final, and the refusal names the earliest.
+// Adopts, changes or pauses a plan. It's refused if the line's month or a later one is final, and
+// the refusal names the earliest.
 pub fn Ledger.adopt(edit self, line: PlanLine) fails Refusal {
   claim succeeds == every month, _ in @pages { month < line.from or not @is_final(month) }
   claim if fails {

@@ -164,7 +164,7 @@ pub fn model_outcome(all_events: [Event]) -> Outcome {
   outcome
 }
 
-// The month in which a plan starts by default.
+// The month in which a forecast starts by default.
 fn model_start(events: [Event]) -> Int? {
   used = standing(events).filter_map(event => match event {
     :spend(cost) => cost.month
