@@ -3,10 +3,18 @@ import unicode
 import ./entries { Entry, Mistake, Names, reject }
 import ./resplit/incomes { NoIncome }
 import ./resplit/ledger { Ledger, NoSuchExpense, Refusal, StaleMark }
+import ./resplit/preview { Preview }
 import ./resplit/terms { Change }
 
-// The ledger has what came before the `resplit` line, and `proposed` has what came after it.
-pub data Journal { names: Names, ledger: Ledger, proposed: List<Change>? = none }
+pub type Journal {
+  pub readonly names: Names,
+  pub readonly ledger: Ledger,               // What came above the `resplit` line.
+  pub readonly proposed: List<Change> = [],  // What came below it.
+  has_resplit: Bool = false,
+}
+
+// Compares the ledger before and after the changes that are proposed.
+pub fn Journal.preview(self) -> Preview { Preview(@ledger, @proposed) }
 
 pub fn parse(text: Str) -> Journal {
   // A line that can't be read or recorded is never skipped.
@@ -57,13 +65,7 @@ fn add_line(edit started: Journal?, words: [Str]) {
 }
 
 fn Journal.record(edit self, entry: Entry) {
-  if edit @proposed is some(changes) {
-    // Moving this line above `resplit` wouldn't help.
-    if entry is :cancel(expense) and expense.is_gift { fail Refusal.cancels_gift }
-    :change(change) = entry else reject("only income and agree lines can follow resplit")
-    return changes.push(change)
-  }
-
+  if @has_resplit { return @propose(entry) }
   match entry {
     :expense(expense) => @ledger.add_expense(expense)
     :cancel(expense) => @ledger.cancel_expense(expense)
@@ -71,7 +73,17 @@ fn Journal.record(edit self, entry: Entry) {
     :mark_final(month, partner) => @ledger.mark_final(month, partner)
     :change(change) => @ledger.apply(change)
     :plan(line) => @ledger.adopt(line)
-    :resplit => @proposed = List<Change>()
+    :resplit => @has_resplit = true
+  }
+}
+
+fn Journal.propose(edit self, entry: Entry) {
+  match entry {
+    :change(change) => @proposed.push(change)
+    // The usual message would have them move this line above `resplit`, only for the ledger to
+    // refuse it there. So it gets the ledger's refusal at once.
+    :cancel(expense) if expense.is_gift => fail Refusal.cancels_gift
+    else => reject("only income and agree lines can follow resplit")
   }
 }
 

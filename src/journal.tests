@@ -9,7 +9,7 @@ fn mistake_in(text: Str) -> Text {
 test "changes after resplit are only proposed" {
   journal = parse("{history}agree 2025-01 70:30\nresplit\nagree 2025-01 evenly\n")
   expect journal.ledger.statement().debt()?.amount == 30
-  expect journal.proposed?.size == 1
+  expect journal.proposed.size == 1
 }
 
 test "a month is fixed by the lines above its second mark" {

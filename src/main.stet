@@ -43,7 +43,7 @@ fn describe(book: Journal, options: Options) -> Text {
   // Every figure comes from one preview of the whole journal.
   claim Preview.new.calls.size <= 1
   claim before Preview.new(given, changes) {
-    identical(given, book.ledger) and changes == (book.proposed else [])
+    identical(given, book.ledger) and changes == book.proposed
   }
 
   // An adopted plan is followed on the figures after the resplit, and is never left out.
@@ -78,7 +78,7 @@ fn describe(book: Journal, options: Options) -> Text {
     report.forecast called or any Preview.new returned shown { shown.after.debt() is none }
   }
 
-  preview = Preview(book.ledger, book.proposed else [])
+  preview = book.preview()
   var sections = List<Text>()
   if options.expenses {
     sections.push(report.each_expense(preview.after, book.names))

@@ -68,7 +68,7 @@ test "a damaged journal is answered or refused, and never panics" (position: u16
   at = Int(position) % input.size
   if byte is some(other) { input[at] = other } else { input.truncate(at) }
   book = journal.parse(input.utf8_lossy()) catch _ { return }
-  _ = report.summary(Preview(book.ledger, book.proposed else []), book.names)
+  _ = report.summary(book.preview(), book.names)
 }
 
 test "the ends of the calendar and of the amounts are refused in words" with scenarios {

@@ -5,7 +5,6 @@ import ./journal
 import ./printed { bare_words, cents_in, doing_as_told, plan_section, verdict_of }
 import ./report
 import ./resplit/adopted
-import ./resplit/preview { Preview }
 
 type Who = ann | ben
 
@@ -145,7 +144,7 @@ fn told(month: Int, payer: Who, due: Int) -> Text {
 fn report_on(text: Str, is_resplit: Bool) -> Text {
   proposed = if is_resplit { "resplit\nagree 9999-01 3:1" } else { "" }
   book = journal.parse("{text}{proposed}")
-  preview = Preview(book.ledger, book.proposed else [])
+  preview = book.preview()
   summary = report.summary(preview, book.names)
   progress = adopted.progress(book.ledger.plan_lines, preview.after) else return summary
   "{summary}\n{report.adopted_plan(progress, book.names)}"

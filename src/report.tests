@@ -5,7 +5,7 @@ import ./resplit/model { Event, aimed, cancels_gift, cancels_nothing, is_stale_m
 
 fn summary_of(text: Str) -> Text {
   book = journal.parse("partners Ann Ben\n{text}")
-  summary(Preview(book.ledger, book.proposed else []), book.names)
+  summary(book.preview(), book.names)
 }
 
 fn written(cents: Int) -> Text { "{cents / 100}.{(cents % 100).zero_pad(2)}" }
