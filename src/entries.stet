@@ -5,7 +5,7 @@ import ./resplit/adopted { PlanLine }
 import ./resplit/expenses { Category, Expense }
 import ./resplit/incomes { Income }
 import ./resplit/shares { Amount, Money, Partner, Ratio }
-import ./resplit/spelling { name_key, without_invisible }
+import ./resplit/spelling { name_key }
 import ./resplit/statement { SettleUp }
 import ./resplit/terms { Agreement, Change, Mention, Rule, Scope }
 
@@ -75,14 +75,6 @@ pub fn read_entry(words: [Str], names: Names) -> Entry {
     else =>
       reject("expected spend, buy, gift, cancel, settle, income, agree, final, plan or resplit")
   }
-}
-
-// Writes `line` so that it can be copied from the report into the journal. The report would show
-// some invisible characters as U+FFFD, which makes another name.
-pub fn write_plan(line: PlanLine, names: Names) -> Text {
-  var payer = without_invisible(names.of(line.payer))
-  if words_of("plan {payer}").size == 1 { payer.add("\u{200b}") }  // It was empty, or a lone #.
-  "plan {line.from} {payer} {line.limit}"
 }
 
 fn read_gift_or_expense(words: [Str], names: Names) -> Expense {
@@ -179,7 +171,7 @@ fn read_partner(word: Str, names: Names) -> Partner {
     else reject("{word} is neither {names.first} nor {names.second}")
 }
 
-fn read_amount(word: Str) -> Amount {
+pub fn read_amount(word: Str) -> Amount {
   // Money.read would take 12e05 for 1,200,000.
   plain = if word.bytes.any(byte => byte.is_letter()) { none } else { Money.read(word) }
   money = plain else reject("{word} isn't an amount like 1200 or 12.50")
@@ -187,20 +179,6 @@ fn read_amount(word: Str) -> Amount {
   // Whoever writes 1.200 more likely means 1200 than 1.20.
   if (word.cut('.').1 else "").size > 2 { reject("{word} has more than two decimal places") }
   Amount.of(money) else reject("an amount can't be negative")
-}
-
-// An amount on the command line, which is read just as one in a journal is.
-pub data WrittenAmount { amount: Amount }
-
-pub WrittenAmount is Shown, FromText {
-  misfit = "has to be an amount like 1200 or 12.50"
-
-  fn text(self) -> Text { @amount.text() }
-
-  fn read(text: Str) -> WrittenAmount? {
-    amount = read_amount(text) catch Mistake(_) { return none }
-    WrittenAmount { amount }
-  }
 }
 
 fn read_date(word: Str) -> Date {

@@ -3,7 +3,7 @@ import cli
 import io
 import system
 import time { YearMonth }
-import ./entries { WrittenAmount }
+import ./entries { Mistake }
 import ./journal { Journal }
 import ./report
 import ./resplit/adopted
@@ -12,6 +12,7 @@ import ./resplit/catch_up { AlreadyCounted, NeverClears }
 import ./resplit/incomes { NoIncome }
 import ./resplit/ledger { Refusal }
 import ./resplit/preview { Preview }
+import ./resplit/shares { Amount }
 
 // Resplits a couple's past spending, and says who owes whom.
 data Options {
@@ -23,6 +24,20 @@ data Options {
 
 Options is cli.Cli {
   file as "JOURNAL", limit as "--limit AMOUNT", from as "--from YYYY-MM"
+}
+
+// An amount on the command line, which is read just as one in a journal is.
+data WrittenAmount { amount: Amount }
+
+WrittenAmount is Shown, FromText {
+  misfit = "has to be an amount like 1200 or 12.50"
+
+  fn text(self) -> Text { @amount.text() }
+
+  fn read(text: Str) -> WrittenAmount? {
+    amount = entries.read_amount(text) catch Mistake(_) { return none }
+    WrittenAmount { amount }
+  }
 }
 
 fn answer(text: Str, options: Options) -> Text {

@@ -1,12 +1,13 @@
 // Puts the library's answers into words and tables.
 import printf
 import unicode { Align }
-import ./entries { Names, write_plan }
-import ./resplit/adopted { Ending, Finish, Progress, Row }
+import ./entries { Names, words_of }
+import ./resplit/adopted { Ending, Finish, PlanLine, Progress, Row }
 import ./resplit/catch_up { Step }
 import ./resplit/expenses { Expense }
 import ./resplit/preview { Preview }
 import ./resplit/shares { Money, Partner }
+import ./resplit/spelling { without_invisible }
 import ./resplit/stakes
 import ./resplit/statement { Debt, Statement }
 
@@ -155,7 +156,7 @@ pub fn adopted_plan(progress: Progress, names: Names) -> Text {
   text.add(how_it_ends(progress.ending))
   if progress.remainder is some(debt) { text.add(what_would_remain(debt, names)) }
   if progress.payoff is some(line) {
-    text.add(sentence("To end the plan now instead, add the line: {write_plan(line, names)}"))
+    text.add(sentence("To end the plan now instead, add the line: {plan_line(line, names)}"))
   }
 
   text
@@ -190,4 +191,12 @@ fn how_it_ends(ending: Ending) -> Text {
 fn what_would_remain(debt: Debt, names: Names) -> Text {
   (debtor, other) = (names.of(debt.debtor), names.of(debt.debtor.other()))
   sentence("{debtor} would still owe {other} {money(debt.amount)}, which the plan doesn't cover.")
+}
+
+// Writes `line` so that it can be copied from the report into the journal. `sentence` would show
+// some invisible characters as U+FFFD, which makes another name.
+fn plan_line(line: PlanLine, names: Names) -> Text {
+  var payer = without_invisible(names.of(line.payer))
+  if words_of("plan {payer}").size == 1 { payer.add("\u{200b}") }  // It was empty, or a lone #.
+  "plan {line.from} {payer} {line.limit}"
 }
