@@ -145,6 +145,7 @@ proof fn debts_cancel(statement: Statement, rows: [Row], end: Int) {
   about would_owe(statement, rows, end, :second)
   claim would_owe(statement, rows, end, :first) + would_owe(statement, rows, end, :second) == 0
 
+  // It holds of each month, and so of their sum.
   prove every split in statement.months {
     shortfall(split, :first) + shortfall(split, :second) == 0
   } by {
@@ -164,6 +165,9 @@ fn movements(statement: Statement) -> Map<YearMonth, Money> {
   claim every month: YearMonth {
     (result.get(month) else 0).units == -repaid_in(statement, month, :first)
   }
+
+  claim result.values().sum(moved => moved.units)
+    == owed_before(statement, number(end_of_calendar) + 1, :first)
 
   var moved = Map<YearMonth, Money>()
   for split in statement.months {
@@ -185,24 +189,22 @@ fn opening_debt(statement: Statement, start: YearMonth) -> Money {
   owed
 }
 
-// What the first partner owes when the calendar ends.
-fn closing_debt(statement: Statement) -> Money {
-  claim result.units == owed_before(statement, number(end_of_calendar) + 1, :first)
-
-  statement.owed_by(:first).total()
-}
-
 // A plan's rows, and what's needed to say how it ends.
 data Schedule {
   rows: List<Row>,
-  // What the first partner has yet to hand over, for each unfinished row to repay just its extra.
-  first_due: Money,
-  is_over: Bool,  // Whether the last line is over before the calendar is.
+  first_would_owe: Money,  // In the end, once each unfinished row has repaid just its extra.
+  is_over: Bool,           // Whether the last line is over before the calendar is.
 }
 
 // Goes through the months from the earliest line's, until the last line is over.
 fn schedule(lines: [PlanLine], statement: Statement, current: Month) -> Schedule {
   proved require not lines.is_empty() and statement.current_month() == current
+  claim result.first_would_owe.units
+    == would_owe(statement, result.rows, number(end_of_calendar) + 1, :first)
+
+  claim if lines.last() is some(latest) and repays_all_now(statement, latest) {
+    result.rows.last()?.month == latest.from and (result.is_over or result.first_would_owe == 0)
+  }
 
   start = lines.map(line => line.from).min() else panic("there's a line")
   last_line = lines[lines.size - 1]
@@ -210,7 +212,7 @@ fn schedule(lines: [PlanLine], statement: Statement, current: Month) -> Schedule
 
   var rows = List<Row>(), is_over = false
   var first_owes = opening_debt(statement, start)  // For the earlier months, as they really went.
-  var first_due: Money = 0
+  var first_due: Money = 0  // Yet to be handed over, for the unfinished rows so far.
   for passed in 0..start.months_until(end_of_calendar) + 1 {
     invariant first_owes.units == owed_before(statement, number(start) + passed, :first)
     invariant first_due.units == rows.sum(row => still_due(statement, row, :first))
@@ -263,7 +265,9 @@ fn schedule(lines: [PlanLine], statement: Statement, current: Month) -> Schedule
 
     invariant if repays_all_now(statement, last_line)
         and number(current.month) < number(start) + passed {
-      first_owes == first_due and number(current.month) + 1 == number(start) + passed
+      first_owes == first_due
+        and number(current.month) + 1 == number(start) + passed
+        and rows.last()?.month == current.month
     }
 
     month = start.plus_months(passed) else panic("it's within the calendar")
@@ -303,7 +307,7 @@ fn schedule(lines: [PlanLine], statement: Statement, current: Month) -> Schedule
     }
   }
 
-  Schedule { rows, first_due, is_over }
+  Schedule { rows, first_would_owe: moved.values().sum() - first_due, is_over }
 }
 
 fn is_under_way(month: YearMonth, current: Month) -> Bool {
@@ -329,8 +333,8 @@ fn Row.payoff(self) -> PlanLine? {
   }
 }
 
-// `left` is what the last line's payer would owe in the end.
-fn Schedule.ending(self, left: Money) -> Ending {
+fn Schedule.ending(self, last_payer: Partner) -> Ending {
+  left = as_owed_by(last_payer, @first_would_owe)
   if left > 0 and not @is_over { return :unpaid(left) }
   if @rows.last() is some(last) { :ends_with(last.month) } else { :nothing_to_repay }
 }
@@ -445,15 +449,8 @@ pub fn progress(lines: [PlanLine], statement: Statement) -> Progress? {
   to_finish = scheduled.rows.first_where(row => is_under_way(row.month, current))
   (finish, payoff) = (to_finish?.finish(), to_finish?.payoff())
 
-  first_would_owe = closing_debt(statement) - scheduled.first_due
-
-  // Without this step, the claim about a line that repays all takes a minute to prove.
-  prove if repays_all_now(statement, last_line) {
-    scheduled.rows.last()?.month == last_line.from and (scheduled.is_over or first_would_owe == 0)
-  }
-
-  ending = scheduled.ending(as_owed_by(last_line.payer, first_would_owe))
-  remainder = if ending is :unpaid(_) { none } else { as_debt(first_would_owe) }
+  ending = scheduled.ending(last_line.payer)
+  remainder = if ending is :unpaid(_) { none } else { as_debt(scheduled.first_would_owe) }
   Progress { rows: take scheduled.rows, finish, ending, remainder, payoff }
 }
 
