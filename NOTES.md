@@ -10,7 +10,7 @@ None.
 4. The balance is what one of us has paid, settle-ups included, beyond their own shares. No cent is lost or counted twice.
 5. Our stakes in a lasting purchase add up to what it cost.
 6. Following a forecast or a plan never costs more than the limit extra in a month, whatever we spend and whoever pays. No month's Extra is above the limit set for it or above what its payer owes, even after missed months or a resplit.
-7. Following a forecast or a plan leaves us exactly where it said, whatever we spend in its months and whoever pays: even in the month that it said would clear the debt, or else owing just what it said would remain. If we add the line that's offered, that month is the current one. To follow a plan is to make the settle-up that we're told at the end of each month, and change nothing else.
+7. Following a forecast or a plan leaves us exactly where it said, whatever we spend in its months and whoever pays: even in the month that it said would clear the debt, or else owing just what it said would remain. If we add the line that's offered and follow that, we're even in the current month. To follow a plan is to make the settle-up that we're told at the end of each month, and change nothing else.
 8. Adopting, changing or pausing a plan never changes a share, a stake or the balance.
 9. Each cancelling takes back exactly one expense, and every figure is then what it would be had that expense never been entered. One that's refused changes nothing. Rule 3 comes first: a final month's expense can't be cancelled, and a mark doesn't cover a month that has since lost an expense that it had.
 
@@ -33,7 +33,7 @@ These are the ones that neither SPEC.md nor README.md gives.
 ### Marks and cancelling
 - A mark can't be withdrawn.
 - If a month can't be split at its second mark, the refusal asks for the missing income. But if the month has also changed since the first mark, it asks for that mark again.
-- A mark covers a month's expenses as they were written, and in their order. So if a marked expense is cancelled and entered again, the mark holds only if the note is spelled the same and the order comes out the same.
+- A mark covers a month's expenses as they were written. So if a marked expense is cancelled and entered again, the mark holds only if its note is spelled the same.
 - What's unpaid for a final month stays owed. Date a forgotten entry in an open month.
 - Cancelling a gift is refused as just that, even if nothing matches, its month is final or the line follows `resplit`.
 - In the library, a purchase can have a note apart from its name. To cancel it, both have to match.
