@@ -145,11 +145,10 @@ proof fn debts_cancel(statement: Statement, rows: [Row], end: Int) {
   about would_owe(statement, rows, end, :second)
   claim would_owe(statement, rows, end, :first) + would_owe(statement, rows, end, :second) == 0
 
-  // It holds of each month, and so of their sum.
   prove every split in statement.months {
     shortfall(split, :first) + shortfall(split, :second) == 0
   } by {
-    shortfalls_cancel(split)
+    shortfalls_cancel(split)  // It holds of each month, and so of their sum.
   }
 
   prove owed_before(statement, end, :first) + owed_before(statement, end, :second) == 0
